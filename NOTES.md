@@ -1,0 +1,16 @@
+# Notes
+
+## Open questions
+- Does "a word you can currently build" count old signs that are still whole? Here it does, since
+  taking one apart is free, and can be undone until the sale.
+- The spec doesn't say what becomes scrap, or how a game ends. Here the shop has limited room, and
+  a game is twelve orders to make the rent.
+
+## Rules that must always hold
+1. No tube vanishes or comes from nowhere: each is in stock, in a sign or recorded as scrap.
+2. I never get new glass. After opening day, tubes only arrive in customers' trade-ins.
+3. My word is accepted exactly when it's on the customer's theme and all its tubes are on the bench.
+4. A word that's refused costs me nothing.
+5. I'm never stuck: each customer's theme has a word that I can build from what I have now.
+6. My leftovers and the trade-ins are there for the next order. Only what has no room is scrapped.
+7. The screen doesn't lie: a tube lights up exactly when I have it, and I'm paid what was quoted.
