@@ -1,0 +1,135 @@
+// Where every tube is. Only this module can move one.
+import ./tubes { Kind, Tubes }
+import ./word { Word }
+
+// How many loose tubes of each kind can be kept between orders.
+pub const drawer_depth = 4
+
+// How many old signs can be kept whole.
+pub const rack_hooks = 4
+
+const full_drawer = Tubes {
+  long: drawer_depth,
+  short: drawer_depth,
+  diagonal: drawer_depth,
+  curve: drawer_depth,
+}
+
+// A sign that's apart lends its tubes to the bench. It can be put together again until a sale.
+pub data OldSign { word: Word, is_apart: Bool = false }
+
+pub data Shortage { missing: Tubes }
+
+pub type Stock {
+  pub readonly drawer: Tubes = Tubes {},
+  // Oldest first.
+  pub readonly rack: List<OldSign> = [],
+  pub readonly sold: List<Word> = [],
+  pub readonly scrap: Tubes = Tubes {},
+  // All the tubes that have ever come into the shop.
+  pub readonly received: Tubes = Tubes {},
+}
+  // Every tube is in stock, in a sign or recorded as scrap.
+  claim every kind: Kind {
+    @received.count(kind)
+      == @drawer.count(kind)
+        + @rack.sum(sign => sign.word.tubes.count(kind))
+        + @sold.sum(sign => sign.tubes.count(kind))
+        + @scrap.count(kind)
+  }
+  claim @rack.size <= rack_hooks
+  claim every kind: Kind { @drawer.count(kind) <= drawer_depth }
+
+pub fn Stock.new() -> Stock { Stock {} }
+
+fn tubes_in(signs: [OldSign]) -> Tubes {
+  claim every kind: Kind {
+    result.count(kind) == signs.sum(sign => sign.word.tubes.count(kind))
+  }
+
+  var total = Tubes {}
+  for at, sign in signs {
+    invariant every kind: Kind {
+      total.count(kind) == signs[..at].sum(done => done.word.tubes.count(kind))
+    }
+
+    total = total.plus(sign.word.tubes)
+  }
+
+  total
+}
+
+// What a word can be built from: the drawer, and the signs that are apart.
+pub fn Stock.bench(self) -> Tubes { @drawer.plus(tubes_in(@rack.filter(sign => sign.is_apart))) }
+
+// What the bench would hold with every sign apart.
+pub fn Stock.on_hand(self) -> Tubes {
+  claim every kind: Kind { result.count(kind) == @held(kind) }
+
+  @drawer.plus(tubes_in(@rack))
+}
+
+pub spec fn Stock.held(self, kind: Kind) -> Int {
+  @drawer.count(kind) + @rack.sum(sign => sign.word.tubes.count(kind))
+}
+
+// The leftovers that the drawer has no room for.
+pub fn overflow(leftovers: Tubes) -> Tubes { leftovers.beyond(full_drawer) }
+
+pub fn Stock.set_apart(edit self, hook: Size, is_apart: Bool) {
+  require hook < @rack.size
+  claim every kind: Kind { @held(kind) == (old self).held(kind) }
+  claim identical(self, Stock { ..old self, rack: @rack })
+
+  @rack[hook].is_apart = is_apart
+}
+
+// Hangs up an old sign. If the rack is full, its oldest sign is scrapped to make room.
+pub fn Stock.take_in(edit self, sign: Word) {
+  claim @received == (old @received).plus(sign.tubes)
+  claim @drawer == old @drawer and @sold == old @sold
+  claim if (old @rack).size < rack_hooks {
+    @rack == old @rack + [OldSign { word: sign }] and @scrap == old @scrap
+  } else {
+    @rack == (old @rack)[1..] + [OldSign { word: sign }]
+  }
+
+  if @rack.size == rack_hooks { @scrap = @scrap.plus(@rack.remove(0).word.tubes) }
+  @rack.push(OldSign { word: sign })
+  @received = @received.plus(sign.tubes)
+}
+
+// Builds a sign from the bench, which uses up the old signs that are apart.
+pub fn Stock.build(edit self, sign: Word) {
+  claim succeeds == (old self).bench().covers(sign.tubes)
+  claim if fails { identical(self, old self) }
+  claim @received == old @received
+  claim if succeeds {
+    @sold == old @sold + [sign] and @rack == (old @rack).filter(each => not each.is_apart)
+  }
+
+  // No tube is scrapped while the drawer has room for it, and none comes back from the scrap.
+  claim every kind: Kind {
+    @scrap.count(kind) == (old @scrap).count(kind)
+      or (@scrap.count(kind) > (old @scrap).count(kind) and @drawer.count(kind) == drawer_depth)
+  }
+
+  bench = @bench()
+  if not bench.covers(sign.tubes) { fail Shortage { missing: sign.tubes.beyond(bench) } }
+
+  prove every kind: Kind { is_split(@rack, kind) } by { whole_or_apart(@rack, kind) }
+  leftovers = bench.beyond(sign.tubes)
+  scrapped = overflow(leftovers)
+  @drawer = leftovers.beyond(scrapped)
+  @scrap = @scrap.plus(scrapped)
+  @rack.retain(each => not each.is_apart)
+  @sold.push(sign)
+}
+
+spec fn is_split(rack: [OldSign], kind: Kind) -> Bool {
+  rack.sum(sign => sign.word.tubes.count(kind))
+    == rack.filter(sign => sign.is_apart).sum(sign => sign.word.tubes.count(kind))
+      + rack.filter(sign => not sign.is_apart).sum(sign => sign.word.tubes.count(kind))
+}
+
+proof fn whole_or_apart(rack: [OldSign], kind: Kind) { claim is_split(rack, kind) }
