@@ -3,7 +3,7 @@ import ./tubes { Kind, Tubes }
 import ./word { Word }
 
 // How many loose tubes of each kind can be kept between orders.
-pub const drawer_depth = 4
+pub const drawer_depth = 3
 
 // How many old signs can be kept whole.
 pub const rack_hooks = 4

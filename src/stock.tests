@@ -34,9 +34,10 @@ test "leftovers fill the drawer, and the rest are scrap" {
   var stock = stock_of(["SHOES"])
   stock.set_apart(0, true)
   stock.build(Word("I"))
-  expect stock.drawer == Tubes { long: 2, short: 4, curve: 4 } and stock.scrap == Tubes { curve: 2 }
-  stock.build(Word("SO"))
-  expect stock.drawer == Tubes { long: 2, short: 4 }
+  expect stock.drawer == Tubes { long: 2, short: 3, curve: 3 }
+  expect stock.scrap == Tubes { short: 1, curve: 3 }
+  stock.build(Word("COT"))
+  expect stock.drawer == Tubes { long: 1, short: 2 }
 }
 
 test "a fifth sign pushes the oldest into the scrap" {
