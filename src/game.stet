@@ -1,0 +1,147 @@
+// The rules of a game: twelve orders in which to make the rent.
+import random { Rng }
+import ./catalog { built_in }
+import ./order { Order, choose_theme }
+import ./quote { Quote }
+import ./stock { Stock }
+import ./tubes { Kind, Tubes }
+import ./vocabulary { Theme, Vocabulary }
+import ./word { Word }
+
+pub const orders_per_game = 12
+pub const rent = 850
+const opening_signs = 3
+
+pub type Refusal = closed | off_theme | short_of(Tubes)
+
+pub type Game {
+  pub readonly stock: Stock,
+  // This is none once the last customer has been served.
+  pub readonly order: Order?,
+  pub readonly had_hint: Bool = false,
+  pub readonly till: Int = 0,
+  // The names of the themes that have been served.
+  served: List<Text> = [],
+  rng: Rng,
+}
+  // The customer's theme has a word that can be built from what's in the shop now.
+  claim if @order is some(waiting) { can_serve(@stock, waiting.theme) }
+  // Each customer brings enough to serve the next one.
+  claim if @order is some(waiting) { are_old_signs(built_in, waiting.trade_ins) }
+  claim (@order is none) == (@stock.sold.size >= orders_per_game)
+
+spec fn can_serve(shop: Stock, theme: Theme) -> Bool {
+  any each in theme.words { holds(shop, each.tubes) }
+}
+
+spec fn are_old_signs(words: Vocabulary, signs: [Word]) -> Bool {
+  signs.size > 0 and every sign in signs { words.old_signs.has(sign) }
+}
+
+spec fn holds(shop: Stock, needed: Tubes) -> Bool {
+  needed.long <= shop.held(:long)
+    and needed.short <= shop.held(:short)
+    and needed.diagonal <= shop.held(:diagonal)
+    and needed.curve <= shop.held(:curve)
+}
+
+// Every third customer brings two signs.
+fn trade_in_count(order_number: Int) -> Size {
+  if order_number % 3 == 0 { 2 } else { 1 }
+}
+
+fn next_order(words: Vocabulary, shop: Stock, served: [Text], edit rng: Rng) -> Order {
+  proved require any sign in words.old_signs { holds(shop, sign.tubes) }
+  claim can_serve(shop, result.theme)
+  claim are_old_signs(words, result.trade_ins)
+
+  theme = choose_theme(words.themes, shop.on_hand(), served, edit rng)
+  Order { theme, trade_ins: rng.sample(words.old_signs, trade_in_count(served.size + 1)) }
+}
+
+fn take_in_all(edit shop: Stock, signs: [Word]) {
+  claim shop.sold == old shop.sold and shop.drawer == old shop.drawer
+  claim every kind: Kind {
+    shop.received.count(kind)
+      == (old shop.received).count(kind) + signs.sum(sign => sign.tubes.count(kind))
+  }
+
+  claim if signs.size > 0 { holds(shop, signs[signs.size - 1].tubes) }
+
+  for at, sign in signs {
+    invariant shop.sold == old shop.sold and shop.drawer == old shop.drawer
+    invariant every kind: Kind {
+      shop.received.count(kind)
+        == (old shop.received).count(kind) + signs[..at].sum(done => done.tubes.count(kind))
+    }
+
+    invariant if at > 0 { holds(shop, signs[at - 1].tubes) }
+
+    shop.take_in(sign)
+  }
+}
+
+pub fn Game.new(seed: Int) -> Game {
+  claim result.order is not none and result.till == 0
+
+  var rng = random.new(seed), shop = Stock()
+  take_in_all(edit shop, rng.sample(built_in.old_signs, opening_signs))
+  first = next_order(built_in, shop, [], edit rng)
+  Game { stock: shop, order: first, rng }
+}
+
+pub fn Game.set_apart(edit self, hook: Size, is_apart: Bool) {
+  require hook < @stock.rack.size
+  claim @stock.received == old @stock.received
+
+  @stock.set_apart(hook, is_apart)
+}
+
+// Gives up this order's tips. In return, the screen marks the words that fit.
+pub fn Game.take_hint(edit self) {
+  claim identical(self, Game { ..old self, had_hint: true })
+
+  @had_hint = true
+}
+
+pub fn Game.quote_for(self, sign: Word) -> Quote { Quote(sign, @stock.bench(), @had_hint) }
+
+pub fn Game.refusal(self, sign: Word) -> Refusal? {
+  waiting = @order else return :closed
+  if not waiting.theme.has(sign.text) { return :off_theme }
+  bench = @stock.bench()
+  if bench.covers(sign.tubes) { none } else { :short_of(sign.tubes.beyond(bench)) }
+}
+
+// Fills the order, takes its trade-ins and calls the next customer.
+pub fn Game.sell(edit self, sign: Word) {
+  claim succeeds
+    == (old @order is some(waiting)
+      and waiting.theme.words.any(each => each.text == sign.text)
+      and (old @stock).bench().covers(sign.tubes))
+  claim if fails { identical(self, old self) }
+  claim if succeeds { @stock.sold == old @stock.sold + [sign] }
+  claim if succeeds { @till == old @till + (old self).quote_for(sign).total() }
+
+  // The only glass that comes in is the customer's trade-ins.
+  claim if succeeds and old @order is some(waiting) {
+    every kind: Kind {
+      @stock.received.count(kind)
+        == (old @stock.received).count(kind) + waiting.trade_ins.sum(each => each.tubes.count(kind))
+    }
+  }
+
+  if @refusal(sign) is some(reason) { fail reason }
+  filled = @order else panic("a closed shop refuses every word")
+
+  @till += @quote_for(sign).total()
+  @stock.build(sign) catch _ { panic("a word that's short is refused") }
+  take_in_all(edit @stock, filled.trade_ins)
+  @served.push(filled.theme.name)
+  @had_hint = false
+  @order = if @stock.sold.size < orders_per_game {
+    next_order(built_in, @stock, @served, edit @rng)
+  } else {
+    none
+  }
+}

@@ -1,0 +1,52 @@
+fn Game.waiting(self) -> Order { @order else panic("the game is over") }
+
+fn Game.take_all_apart(edit self) {
+  for hook in 0..@stock.rack.size { @set_apart(hook, true) }
+}
+
+fn Game.accepted_words(self) -> List<Word> {
+  @waiting().theme.words.filter(each => @refusal(each) is none)
+}
+
+test "a word that's off the theme or short of tubes is refused" {
+  var game = Game(1)
+  sign = game.waiting().theme.words[0]
+  expect game.refusal(sign) == :short_of(sign.tubes)
+  expect game.sell(sign) fails :short_of(_)
+
+  game.take_all_apart()
+  expect game.sell(Word(each("", "I", "ZZZ"))) fails :off_theme
+  expect game.till == 0 and game.stock.rack.size == 3
+}
+
+test "a hint forfeits the tips for one order only" {
+  var game = Game(1)
+  game.take_all_apart()
+  game.take_hint()
+  sign = game.accepted_words()[0]
+  game.sell(sign)
+  expect game.till == 10 * sign.text.size and not game.had_hint
+}
+
+test "even the most wasteful player can serve every customer" (seed: Int, picks: [u8; 12]) {
+  var game = Game(seed), tubes_in = game.stock.on_hand().total()
+  for pick in picks {
+    game.take_all_apart()
+    trade_ins = game.waiting().trade_ins
+    choices = game.accepted_words()
+    expect not choices.is_empty()
+    game.sell(choices[pick % choices.size])
+    expect game.stock.rack.map(sign => sign.word) == trade_ins
+
+    tubes_in += trade_ins.sum(sign => sign.tubes.total())
+    in_signs = game.stock.sold.sum(sign => sign.tubes.total())
+    expect game.stock.on_hand().total() + in_signs + game.stock.scrap.total() == tubes_in
+  }
+
+  expect game.sell(game.stock.sold[0]) fails :closed
+}
+
+test "a seed repeats a game, and other seeds give other customers" {
+  expect Game(7).order == Game(7).order and Game(7).stock == Game(7).stock
+  expect Set.of(List.filled_by(40, seed => Game(seed).waiting().theme.name)).size >= 10
+}
