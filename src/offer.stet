@@ -1,0 +1,29 @@
+// Finds the best that could be done for an order, to show the player afterward.
+import ./game { Game }
+import ./word { Word }
+
+pub data Offer { sign: Word, taken_apart: List<Word>, pay: Int }
+
+// What selling this sign would do, with the bench as it is.
+pub fn Offer.new(shop: Game, sign: Word) -> Offer {
+  Offer {
+    sign,
+    taken_apart: shop.stock.rack.filter(each => each.is_apart).map(each => each.word),
+    pay: shop.quote_for(sign).total(),
+  }
+}
+
+// Tries every word with every choice of old signs. Returns none once the game is over.
+pub fn best_offer(shop: Game) -> Offer? {
+  waiting = try shop.order
+  hooks = shop.stock.rack.size
+  var trial = copy shop, offers = List<Offer>()
+  for choice in 0..(1 << hooks) {
+    for hook in 0..hooks { trial.set_apart(hook, ((choice >> hook) & 1) == 1) }
+    for sign in waiting.theme.words {
+      if trial.refusal(sign) is none { offers.push(Offer(trial, sign)) }
+    }
+  }
+
+  offers.max_by(offer => (offer.pay, -offer.taken_apart.sum(each => each.tubes.total())))
+}
