@@ -145,3 +145,12 @@ pub fn Game.sell(edit self, sign: Word) {
     none
   }
 }
+
+// What a sale would scrap: leftovers with no room in the drawer, and signs with none on the rack.
+pub fn Game.scrap_from(self, sign: Word) -> Tubes {
+  require @refusal(sign) is none
+
+  var trial = copy self
+  trial.sell(sign) catch _ { panic("a word with no refusal sells") }
+  trial.stock.scrap.beyond(@stock.scrap)
+}

@@ -1,0 +1,108 @@
+// Paints tubes in braille dots, with a glow on the wall behind them.
+import extra/tui { Frame, Style }
+import ./palette { Rgb }
+import ./strokes { Point, Stroke }
+import ./tubes { Tubes }
+import ./word { Word }
+
+pub data Tube { stroke: Stroke, is_lit: Bool }
+
+// Hands out the available tubes from left to right. The strokes that go without stay dark.
+pub fn light(all: [Stroke], available: Tubes) -> List<Tube> {
+  List.filled_by(all.size, at => {
+    kind = all[at].kind
+    Tube {
+      stroke: all[at],
+      is_lit: all[..at].count(each => each.kind == kind) < available.count(kind),
+    }
+  })
+}
+
+// The size of a frame in dots.
+pub fn extent(frame: Frame) -> (F64, F64) { (F64(frame.columns * 2), F64(frame.rows * 4)) }
+
+pub fn paint_word(edit frame: Frame, sign: Word, available: Tubes) {
+  (width, height) = extent(frame)
+  paint(edit frame, light(strokes.lay_out(sign, width, height), available))
+}
+
+pub fn paint(edit frame: Frame, all: [Tube]) {
+  var wall = Wall {
+    columns: frame.columns,
+    rows: frame.rows,
+    cells: List.filled(frame.columns * frame.rows, Cell {}),
+  }
+
+  for tube in all { wall.hang(tube) }
+
+  for row in 0..wall.rows {
+    for column in 0..wall.columns {
+      cell = wall.cells[row * wall.columns + column]
+      style = Style {
+        color: (cell.gas else palette.dead_glass).color(),
+        background: wall.glow(column, row).color(),
+        bold: cell.gas is not none,
+      }
+
+      frame.put(column, row, cell.text(), style)
+    }
+  }
+}
+
+data Cell { dots: u8 = 0, gas: Rgb? = none }
+
+// The bit of a braille character for each of its dots, by row and column.
+const dot_bits: [[u8; 2]; 4] = [[0x01, 0x08], [0x02, 0x10], [0x04, 0x20], [0x40, 0x80]]
+
+fn Cell.text(self) -> Text {
+  if @dots == 0 { return " " }
+  pattern = Char.of(0x2800 + u32(@dots)) else panic("Unicode has all 256 braille patterns")
+  "{pattern}"
+}
+
+data Wall { columns: Size, rows: Size, cells: List<Cell> }
+
+fn Wall.position(self, column: Int, row: Int) -> Int? {
+  if 0 <= column < @columns and 0 <= row < @rows { row * @columns + column } else { none }
+}
+
+// A lit tube is two dots thick and a dark one is one, so they differ without color.
+fn Wall.hang(edit self, tube: Tube) {
+  gas = palette.gas(tube.stroke.kind)
+  for point in tube.stroke.points {
+    x = nearest(point.x)
+    y = nearest(point.y)
+    if tube.is_lit {
+      for (right, down) in [(0, 0), (1, 0), (0, 1), (1, 1)] { @mark(x + right, y + down, gas) }
+    } else {
+      @mark(x, y, none)
+    }
+  }
+}
+
+fn nearest(value: F64) -> Int {
+  (value + 0.5).floor().to_int() else panic("a stroke's points are finite")
+}
+
+// A dot that's off the wall is left out.
+fn Wall.mark(edit self, x: Int, y: Int, gas: Rgb?) {
+  at = @position(x.floor_div(2), y.floor_div(4)) else return
+  edit cell = @cells[at]
+  cell.dots |= dot_bits[y % 4][x % 2]
+  cell.gas = gas else cell.gas
+}
+
+fn Wall.glow(self, column: Int, row: Int) -> Rgb {
+  var shade = palette.night
+  for down in -1..=1 {
+    for right in -2..=2 {
+      at = @position(column + right, row + down) else continue
+      gas = @cells[at].gas else continue
+
+      // A cell is twice as tall as it's wide.
+      shade = shade.lit_by(gas, 0.07 / F64(1 + right * right + 4 * down * down))
+    }
+  }
+
+  shade
+}

@@ -1,0 +1,124 @@
+// The main screen, where the player takes signs apart and tries words.
+import extra/term_ui as ui
+import extra/tui { Event, Run }
+import ./app { App }
+import ./game { Game }
+import ./neon
+import ./order { Order }
+import ./palette { accent, bad, border, good, money, muted, plain, strong }
+import ./stock { Stock }
+import ./tubes { Kind, Tubes }
+import ./widgets { centered, key_row, line, run }
+import ./word { Word }
+
+// Returns false for a key that means nothing here.
+pub fn handle(edit state: App, event: Event) -> Bool {
+  match event {
+    :key(:char(letter), :plain | :shift) if letter is 'a'..='z' | 'A'..='Z' =>
+      state.type_letter(letter)
+    :key(:char(digit), :plain) if digit is '1'..='9' => state.toggle_sign(Int(digit) - Int('1'))
+    :key(:backspace, _) => state.delete_letter()
+    :key(:char(' '), :plain) | :key(:char('u'), :ctrl) => state.clear_word()
+    :key(:enter, _) => state.sell()
+    else => return false
+  }
+
+  true
+}
+
+pub fn show(state: App, waiting: Order) {
+  customer(waiting)
+  ui.canvas((edit frame) => neon.paint_word(edit frame, state.typed, state.shop.stock.bench()))
+  centered(verdict(state, waiting))
+  ui.row(height: :fixed(6), () => {
+    ui.panel("Old signs", width: :fill, border_style: border, () => rack(state.shop.stock))
+    ui.panel("Bench: need/have", width: :fill, border_style: border, () => {
+      for kind in Kind.all { bench_row(state.shop, state.typed, kind) }
+    })
+  })
+
+  key_row([
+    ("A-Z", "spell"),
+    ("1-4", "signs"),
+    ("Enter", "sell"),
+    ("Space", "clear"),
+    ("Esc", "quit"),
+  ])
+}
+
+fn customer(waiting: Order) {
+  line([run("{waiting.theme.customer}: ", accent), run("“{waiting.theme.request}”")])
+  signs = waiting.trade_ins.map(sign => sign.text).join(" and ")
+  line([run("Trades in ", muted), run(signs), run(" once the job is done.", muted)])
+}
+
+// What Enter would do.
+fn verdict(state: App, waiting: Order) -> List<Run> {
+  sign = state.typed
+  if sign.text.is_empty() {
+    style = if state.was_refused { bad } else { plain }
+    return [run("Press an old sign's number to take it apart, and type a word.", style)]
+  }
+
+  missing = sign.tubes.beyond(state.shop.stock.bench())
+  is_started = waiting.theme.words.any(each => each.text.starts_with(sign.text))
+  remark: List<Run> = if state.shop.refusal(sign) is none {
+    terms(state.shop, sign)
+  } else if not is_started or (state.was_refused and not waiting.theme.has(sign.text)) {
+    [run("isn't in the book for {waiting.theme.name}.", bad)]
+  } else if missing.total() > 0 {
+    [run("lacks {missing.in_words()}.", bad)]
+  } else {
+    [run("Keep typing.", muted)]
+  }
+
+  [run("{sign.text}_ ", strong)] + remark
+}
+
+fn terms(shop: Game, sign: Word) -> List<Run> {
+  quote = shop.quote_for(sign)
+  var runs: List<Run> = [run("sells for ", good), run("${quote.price}", money)]
+  if quote.tip > 0 { runs.push(run(" + ${quote.tip} tip", money)) }
+  if quote.bonus > 0 { runs.push(run(" + ${quote.bonus} anagram", accent)) }
+
+  scrapped = shop.scrap_from(sign).total()
+  if scrapped > 0 {
+    runs.push(run(", and scraps {scrapped.with_noun("tube", "tubes")}", muted))
+  }
+
+  runs
+}
+
+fn rack(shop: Stock) {
+  for hook in 0..stock.rack_hooks {
+    sign = shop.rack.get(hook) else {
+      line([run(" {hook + 1} ·", border)])
+      continue
+    }
+
+    name: List<Run> = [run(" {hook + 1} {sign.word.text.pad_end(8)}", strong)]
+    status = if sign.is_apart { run("   apart →", good) } else { run("   whole", muted) }
+    line(name + tube_counts(sign.word.tubes) + [status])
+  }
+}
+
+fn tube_counts(pile: Tubes) -> List<Run> {
+  Kind.all.map(kind => {
+    run("{pile.count(kind)}".pad_start(3) + palette.symbol(kind), palette.tube_style(kind))
+  })
+}
+
+// The tubes that the word uses are lit, spare ones are gray, and missing ones are crosses.
+fn bench_row(shop: Game, sign: Word, kind: Kind) {
+  have = shop.stock.bench().count(kind)
+  need = sign.tubes.count(kind)
+  used = min(have, need)
+  style = if need > have { bad } else if need == have and have > 0 { good } else { plain }
+  line([
+    run(" {kind.many.pad_end(11)}", palette.tube_style(kind)),
+    run("{need}".pad_start(2) + "/" + "{have}".pad_end(3), style),
+    run(palette.symbol(kind).repeat(used), palette.tube_style(kind)),
+    run(palette.symbol(kind).repeat(have - used), muted),
+    run("×".repeat(need - used), bad),
+  ])
+}
