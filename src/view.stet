@@ -10,10 +10,10 @@ pub fn show(edit state: App) {
   ui.intercept_keys(event => workshop.handle(edit state, event))
   if ui.is_pressed(:escape) { ui.quit() }
 
-  ui.column(height: :fill, padding: (1, 0), style: palette.page, () => {
+  ui.with_size((_, rows) => ui.column(height: :fill, padding: (1, 0), style: palette.page, () => {
     heading(state.shop)
-    if state.shop.order is some(waiting) { workshop.show(state, waiting) }
-  })
+    if state.shop.order is some(waiting) { workshop.show(state, waiting, rows) }
+  }))
 }
 
 fn heading(shop: Game) {

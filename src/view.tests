@@ -40,3 +40,20 @@ test "a word has up to nine letters, and other keys are ignored" {
   _ = player.press("\x7f\raBé-409cdefghijkl\x7f")
   expect player.state.typed.text == "ABCDEFGH" and player.state.shop.stock.bench().total() == 0
 }
+
+test "the book narrows to what's typed, and scrolls to its end" {
+  var player = Player()
+  expect not player.press("").contains("zucchini")
+  expect player.press("\x1b[B".repeat(5)).contains("zucchini")
+  expect player.press("pea").contains("│ pea peach pear  ")
+  expect player.press("x").contains("│ apple apricot")
+  expect player.press("\x1b[B".repeat(5)).contains("zucchini")
+}
+
+test "a hint marks the words that fit, and costs the tip" {
+  var player = Player()
+  expect player.press("1fig").contains("sells for $30 + $10 tip")
+  screen = player.press("?")
+  expect screen.contains("sells for $30") and not screen.contains("$10 tip")
+  expect player.press(" f").contains("│ FIG fennel ")
+}

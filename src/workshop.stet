@@ -2,6 +2,7 @@
 import extra/term_ui as ui
 import extra/tui { Event, Run }
 import ./app { App }
+import ./book
 import ./game { Game }
 import ./neon
 import ./order { Order }
@@ -11,6 +12,9 @@ import ./tubes { Kind, Tubes }
 import ./widgets { centered, key_row, line, run }
 import ./word { Word }
 
+// This leaves seven rows for the sign.
+const rows_without_book = 18
+
 // Returns false for a key that means nothing here.
 pub fn handle(edit state: App, event: Event) -> Bool {
   match event {
@@ -19,6 +23,7 @@ pub fn handle(edit state: App, event: Event) -> Bool {
     :key(:char(digit), :plain) if digit is '1'..='9' => state.toggle_sign(Int(digit) - Int('1'))
     :key(:backspace, _) => state.delete_letter()
     :key(:char(' '), :plain) | :key(:char('u'), :ctrl) => state.clear_word()
+    :key(:char('?'), _) => state.shop.take_hint()
     :key(:enter, _) => state.sell()
     else => return false
   }
@@ -26,7 +31,7 @@ pub fn handle(edit state: App, event: Event) -> Bool {
   true
 }
 
-pub fn show(state: App, waiting: Order) {
+pub fn show(state: App, waiting: Order, rows: Size) {
   customer(waiting)
   ui.canvas((edit frame) => neon.paint_word(edit frame, state.typed, state.shop.stock.bench()))
   centered(verdict(state, waiting))
@@ -37,11 +42,13 @@ pub fn show(state: App, waiting: Order) {
     })
   })
 
+  book.show(state.shop, waiting.theme, state.typed.text, (rows - rows_without_book).clamp(3, 10))
   key_row([
-    ("A-Z", "spell"),
     ("1-4", "signs"),
     ("Enter", "sell"),
     ("Space", "clear"),
+    ("↑↓", "book"),
+    ("?", "hint, no tips"),
     ("Esc", "quit"),
   ])
 }

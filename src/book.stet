@@ -1,0 +1,31 @@
+// The pattern book, which lists the theme's words that start with what's been typed.
+import extra/term_ui as ui
+import extra/tui { Run }
+import ./game { Game }
+import ./palette { border, good, muted }
+import ./vocabulary { Theme }
+import ./widgets { run }
+import ./word { Word }
+
+pub fn show(shop: Game, theme: Theme, typed: Str, rows: Size) {
+  matches = theme.words.filter(each => each.text.starts_with(typed))
+
+  // After a wrong guess, the whole list is more use than an empty one.
+  listed = if matches.is_empty() { theme.words } else { matches }
+  note = if shop.had_hint { ", and those in CAPITALS fit the bench" } else { "" }
+  title = "Book of {theme.name}: {listed.size.with_noun("word", "words")}{note}"
+  ui.panel(title, height: :fixed(rows), padding: (1, 0), border_style: border, () => {
+    // A new name starts the list from its top again.
+    ui.scroll("book {typed}", () => ui.styled_text(entries(shop, listed)))
+  })
+}
+
+// With a hint, the words that fit the bench come first.
+fn entries(shop: Game, words: [Word]) -> List<Run> {
+  if not shop.had_hint { return words.map(each => run("{each.text.lower_ascii()} ")) }
+
+  fitting = words.filter(each => shop.refusal(each) is none)
+  others = words.filter(each => shop.refusal(each) is not none)
+  fitting.map(each => run("{each.text} ", good))
+    + others.map(each => run("{each.text.lower_ascii()} ", muted))
+}
