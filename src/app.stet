@@ -1,12 +1,20 @@
 // The state of the interface, and what the player can do to it.
 import ./game { Game }
+import ./offer { Offer, best_offer }
+import ./order { Order }
+import ./quote { Quote }
+import ./tubes { Tubes }
 import ./word { Word, max_letters }
+
+pub data Receipt { order: Order, sale: Offer, quote: Quote, best: Offer, scrapped: Tubes }
 
 pub data App {
   shop: Game,
   typed: Word = Word(""),
   // Whether Enter was refused, and nothing has changed since.
   was_refused: Bool = false,
+  // The sale that was just made, until the player moves on.
+  receipt: Receipt? = none,
 }
 
 pub fn App.new(seed: Int) -> App { App { shop: Game(seed) } }
@@ -38,9 +46,18 @@ pub fn App.toggle_sign(edit self, hook: Size) {
 }
 
 pub fn App.sell(edit self) {
+  before = @shop
   @shop.sell(@typed) catch _ {
     @was_refused = true
     return
+  }
+
+  @receipt = Receipt {
+    order: before.order else panic("a sale fills an order"),
+    sale: Offer(before, @typed),
+    quote: before.quote_for(@typed),
+    best: best_offer(before) else panic("the sale itself was an offer"),
+    scrapped: @shop.stock.scrap.beyond(before.stock.scrap),
   }
 
   @clear_word()

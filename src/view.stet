@@ -1,19 +1,34 @@
 // Chooses the screen to show, and gives it the keys.
 import extra/term_ui as ui
+import extra/tui { Event }
 import ./app { App }
 import ./game { Game, orders_per_game, rent }
 import ./palette { accent, good, money, muted }
+import ./receipt
 import ./widgets { line, run }
 import ./workshop
 
 pub fn show(edit state: App) {
-  ui.intercept_keys(event => workshop.handle(edit state, event))
+  ui.intercept_keys(event => handle(edit state, event))
   if ui.is_pressed(:escape) { ui.quit() }
 
   ui.with_size((_, rows) => ui.column(height: :fill, padding: (1, 0), style: palette.page, () => {
     heading(state.shop)
-    if state.shop.order is some(waiting) { workshop.show(state, waiting, rows) }
+    if state.receipt is some(sold) {
+      receipt.show(sold, state.shop)
+    } else if state.shop.order is some(waiting) {
+      workshop.show(state, waiting, rows)
+    }
   }))
+}
+
+// Returns false for a key that means nothing on this screen.
+fn handle(edit state: App, event: Event) -> Bool {
+  if state.receipt is none { return workshop.handle(edit state, event) }
+  if event is not :key(:enter, _) { return false }
+
+  state.receipt = none
+  true
 }
 
 fn heading(shop: Game) {

@@ -57,3 +57,16 @@ test "a hint marks the words that fit, and costs the tip" {
   expect screen.contains("sells for $30") and not screen.contains("$10 tip")
   expect player.press(" f").contains("│ FIG fennel ")
 }
+
+test "the receipt accounts for every tube, and waits for Enter" {
+  var player = Player()
+  screen = player.press("12onion\rabc1?")
+  expect screen.contains("Made from  TAILOR + SALON")
+  expect screen.contains("In drawer  2 long bars, 3 short bars, 3 diagonals, 3 curves")
+  expect screen.contains("Scrapped   2 short bars, 1 diagonal")
+  expect screen.contains("55 tubes taken in = 41 in stock + 11 sold + 3 scrap")
+
+  next = player.press("\r")
+  expect next.contains("1 BARBER") and next.contains("2 SALE") and not next.contains("apart →")
+  expect player.state.typed.text == "" and not player.state.shop.had_hint
+}

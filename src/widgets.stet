@@ -2,6 +2,8 @@
 import extra/term_ui as ui
 import extra/tui { Run, Style }
 import ./palette
+import ./quote { Quote }
+import ./stock { Stock }
 
 pub fn run(text: Str, style: Style = palette.plain) -> Run { Run { text, style } }
 
@@ -18,4 +20,21 @@ pub fn key_row(keys: [(Str, Str)]) {
   }
 
   centered(runs)
+}
+
+pub fn payment(paid: Quote) -> List<Run> {
+  var runs: List<Run> = [run("${paid.price}", palette.money)]
+  if paid.tip > 0 { runs.push(run(" + ${paid.tip} tip", palette.money)) }
+  if paid.bonus > 0 {
+    runs.push(run(" + ${paid.bonus} anagram bonus", palette.accent))
+  }
+
+  runs
+}
+
+// Accounts for every tube that has come into the shop.
+pub fn ledger(shop: Stock) -> Text {
+  in_signs = shop.sold.sum(sign => sign.tubes.total())
+  "{shop.received.total()} tubes taken in = {shop.on_hand().total()} in stock"
+    + " + {in_signs} sold + {shop.scrap.total()} scrap"
 }

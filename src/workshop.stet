@@ -6,10 +6,10 @@ import ./book
 import ./game { Game }
 import ./neon
 import ./order { Order }
-import ./palette { accent, bad, border, good, money, muted, plain, strong }
+import ./palette { accent, bad, border, good, muted, plain, strong }
 import ./stock { Stock }
 import ./tubes { Kind, Tubes }
-import ./widgets { centered, key_row, line, run }
+import ./widgets { centered, key_row, line, payment, run }
 import ./word { Word }
 
 // This leaves seven rows for the sign.
@@ -83,11 +83,7 @@ fn verdict(state: App, waiting: Order) -> List<Run> {
 }
 
 fn terms(shop: Game, sign: Word) -> List<Run> {
-  quote = shop.quote_for(sign)
-  var runs: List<Run> = [run("sells for ", good), run("${quote.price}", money)]
-  if quote.tip > 0 { runs.push(run(" + ${quote.tip} tip", money)) }
-  if quote.bonus > 0 { runs.push(run(" + ${quote.bonus} anagram", accent)) }
-
+  var runs = [run("sells for ", good)] + payment(shop.quote_for(sign))
   scrapped = shop.scrap_from(sign).total()
   if scrapped > 0 {
     runs.push(run(", and scraps {scrapped.with_noun("tube", "tubes")}", muted))

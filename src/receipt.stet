@@ -1,0 +1,54 @@
+// The screen after a sale, which shows the new sign and says where every tube went.
+import extra/term_ui as ui
+import extra/tui { Run }
+import ./app { Receipt }
+import ./game { Game }
+import ./neon
+import ./palette { accent, border, good, money, muted, strong }
+import ./quote { Quote }
+import ./widgets { key_row, ledger, line, payment, run }
+import ./word { Word }
+
+pub fn show(sold: Receipt, shop: Game) {
+  sign = sold.sale.sign
+  line([run("{sold.order.theme.customer}: ", accent), run("“{sign.text}! {thanks(sold.quote)}”")])
+  ui.canvas((edit frame) => neon.paint_word(edit frame, sign, sign.tubes))
+  ui.panel("Receipt", padding: (1, 0), border_style: border, () => {
+    entry("Paid", payment(sold.quote))
+    entry("Made from", [run(sources(sold.sale.taken_apart))])
+    entry("In drawer", [run(shop.stock.drawer.in_words())])
+    entry("Scrapped", [run(sold.scrapped.in_words())])
+    entry("Traded in", [run(sources(sold.order.trade_ins))])
+    entry("Ledger", [run(ledger(shop.stock))])
+    entry("Best sale", comparison(sold))
+  })
+
+  key_row([
+    ("Enter", if shop.order is none { "close up" } else { "next customer" }),
+    ("Esc", "quit"),
+  ])
+}
+
+fn entry(label: Str, runs: List<Run>) { line([run(label.pad_end(11), muted)] + runs) }
+
+fn sources(signs: [Word]) -> Text {
+  if signs.is_empty() { "leftovers" } else { signs.map(sign => sign.text).join(" + ") }
+}
+
+fn thanks(paid: Quote) -> Str {
+  if paid.bonus > 0 { return "And not one tube left over. That's art." }
+  if paid.tip > quote.tip_per_kind { return "You'd never know it had said anything else." }
+  if paid.price >= 7 * quote.price_per_letter { return "They'll read that from across town." }
+  if paid.tip > 0 { "Neat work. Keep the change." } else { "That will do nicely." }
+}
+
+fn comparison(sold: Receipt) -> List<Run> {
+  best = sold.best
+  if sold.sale.pay >= best.pay { return [run("Yours! Nothing would have paid more.", good)] }
+
+  [
+    run(best.sign.text, strong),
+    run(" from {sources(best.taken_apart)}, for "),
+    run("${best.pay}", money),
+  ]
+}
