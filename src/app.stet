@@ -6,7 +6,15 @@ import ./quote { Quote }
 import ./tubes { Tubes }
 import ./word { Word, max_letters }
 
-pub data Receipt { order: Order, sale: Offer, quote: Quote, best: Offer, scrapped: Tubes }
+pub data Receipt {
+  order: Order,
+  sale: Offer,
+  quote: Quote,
+  best: Offer,
+  scrapped: Tubes,
+  // How far its animation has got.
+  beats: Size = 0,
+}
 
 pub data App {
   shop: Game,

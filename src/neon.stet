@@ -5,10 +5,10 @@ import ./strokes { Point, Stroke }
 import ./tubes { Tubes }
 import ./word { Word }
 
-pub data Tube { stroke: Stroke, is_lit: Bool }
+data Tube { stroke: Stroke, is_lit: Bool }
 
 // Hands out the available tubes from left to right. The strokes that go without stay dark.
-pub fn light(all: [Stroke], available: Tubes) -> List<Tube> {
+fn light(all: [Stroke], available: Tubes) -> List<Tube> {
   List.filled_by(all.size, at => {
     kind = all[at].kind
     Tube {
@@ -26,7 +26,11 @@ pub fn paint_word(edit frame: Frame, sign: Word, available: Tubes) {
   paint(edit frame, light(strokes.lay_out(sign, width, height), available))
 }
 
-pub fn paint(edit frame: Frame, all: [Tube]) {
+pub fn paint_strokes(edit frame: Frame, all: [Stroke], is_lit: Bool = true) {
+  paint(edit frame, all.map(stroke => Tube { stroke, is_lit }))
+}
+
+fn paint(edit frame: Frame, all: [Tube]) {
   var wall = Wall {
     columns: frame.columns,
     rows: frame.rows,

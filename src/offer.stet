@@ -6,11 +6,7 @@ pub data Offer { sign: Word, taken_apart: List<Word>, pay: Int }
 
 // What selling this sign would do, with the bench as it is.
 pub fn Offer.new(shop: Game, sign: Word) -> Offer {
-  Offer {
-    sign,
-    taken_apart: shop.stock.rack.filter(each => each.is_apart).map(each => each.word),
-    pay: shop.quote_for(sign).total(),
-  }
+  Offer { sign, taken_apart: shop.stock.signs_apart(), pay: shop.quote_for(sign).total() }
 }
 
 // Tries every word with every choice of old signs. Returns none once the game is over.

@@ -1,18 +1,36 @@
 // The screen after a sale, which shows the new sign and says where every tube went.
 import extra/term_ui as ui
-import extra/tui { Run }
+import extra/tui { Frame, Run }
 import ./app { Receipt }
+import ./flight
 import ./game { Game }
 import ./neon
 import ./palette { accent, border, good, money, muted, strong }
 import ./quote { Quote }
+import ./strokes
 import ./widgets { key_row, ledger, line, payment, run }
 import ./word { Word }
+
+const beat = 33ms
+const flight_beats = 48
+
+// The timer stops once the tubes have landed.
+pub fn animate(edit sold: Receipt) {
+  if sold.beats < flight_beats and ui.every("flight", beat) { sold.beats += 1 }
+}
+
+fn paint_sale(edit frame: Frame, sold: Receipt) {
+  (width, height) = neon.extent(frame)
+  from = strokes.lay_out_row(sold.sale.taken_apart, width, height)
+  to = strokes.lay_out(sold.sale.sign, width, height)
+  progress = F64(sold.beats) / F64(flight_beats)
+  neon.paint_strokes(edit frame, flight.in_flight(from, to, height, progress))
+}
 
 pub fn show(sold: Receipt, shop: Game) {
   sign = sold.sale.sign
   line([run("{sold.order.theme.customer}: ", accent), run("“{sign.text}! {thanks(sold.quote)}”")])
-  ui.canvas((edit frame) => neon.paint_word(edit frame, sign, sign.tubes))
+  ui.canvas((edit frame) => paint_sale(edit frame, sold))
   ui.panel("Receipt", padding: (1, 0), border_style: border, () => {
     entry("Paid", payment(sold.quote))
     entry("Made from", [run(sources(sold.sale.taken_apart))])

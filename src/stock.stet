@@ -62,6 +62,10 @@ fn tubes_in(signs: [OldSign]) -> Tubes {
 // What a word can be built from: the drawer, and the signs that are apart.
 pub fn Stock.bench(self) -> Tubes { @drawer.plus(tubes_in(@rack.filter(sign => sign.is_apart))) }
 
+pub fn Stock.signs_apart(self) -> List<Word> {
+  @rack.filter(sign => sign.is_apart).map(sign => sign.word)
+}
+
 // What the bench would hold with every sign apart.
 pub fn Stock.on_hand(self) -> Tubes {
   claim every kind: Kind { result.count(kind) == @held(kind) }

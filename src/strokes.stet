@@ -110,6 +110,21 @@ pub fn lay_out(sign: Word, width: F64, height: F64) -> List<Stroke> {
   all
 }
 
+// Lays out several words side by side, with a letter's room between them.
+pub fn lay_out_row(signs: [Word], width: F64, height: F64) -> List<Stroke> {
+  if signs.is_empty() { return [] }
+
+  pitch = width / F64(signs.sum(sign => sign.text.size + 1) - 1)
+  var all = List<Stroke>(), left = 0.0
+  for sign in signs {
+    room = pitch * F64(sign.text.size)
+    all += lay_out(sign, room, height).map(stroke => stroke.placed(snapped(left, 2), 0))
+    left += room + pitch
+  }
+
+  all
+}
+
 // A cell of the terminal is 2 units by 4, and has one color. Letters are lined up with the cells,
 // so that few of those are shared by two tubes.
 fn snapped(length: F64, step: F64) -> F64 { (length / step).floor() * step }

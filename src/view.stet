@@ -11,6 +11,7 @@ import ./workshop
 pub fn show(edit state: App) {
   ui.intercept_keys(event => handle(edit state, event))
   if ui.is_pressed(:escape) { ui.quit() }
+  if edit state.receipt is some(sold) { receipt.animate(edit sold) }
 
   ui.with_size((_, rows) => ui.column(height: :fill, padding: (1, 0), style: palette.page, () => {
     heading(state.shop)

@@ -70,3 +70,14 @@ test "the receipt accounts for every tube, and waits for Enter" {
   expect next.contains("1 BARBER") and next.contains("2 SALE") and not next.contains("apart →")
   expect player.state.typed.text == "" and not player.state.shop.had_hint
 }
+
+test "the tubes fly for under two seconds, and then the screen is still" {
+  var player = Player()
+  start = player.press("12onion\r")
+  for _ in 0..50 {
+    player.session.advance(33ms)
+    _ = player.press("")
+  }
+
+  expect player.press("") != start and player.session.next_timeout() is none
+}

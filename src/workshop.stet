@@ -1,6 +1,6 @@
 // The main screen, where the player takes signs apart and tries words.
 import extra/term_ui as ui
-import extra/tui { Event, Run }
+import extra/tui { Event, Frame, Run }
 import ./app { App }
 import ./book
 import ./game { Game }
@@ -8,6 +8,7 @@ import ./neon
 import ./order { Order }
 import ./palette { accent, bad, border, good, muted, plain, strong }
 import ./stock { Stock }
+import ./strokes
 import ./tubes { Kind, Tubes }
 import ./widgets { centered, key_row, line, payment, run }
 import ./word { Word }
@@ -33,7 +34,7 @@ pub fn handle(edit state: App, event: Event) -> Bool {
 
 pub fn show(state: App, waiting: Order, rows: Size) {
   customer(waiting)
-  ui.canvas((edit frame) => neon.paint_word(edit frame, state.typed, state.shop.stock.bench()))
+  ui.canvas((edit frame) => paint_wall(edit frame, state.typed, state.shop.stock))
   centered(verdict(state, waiting))
   ui.row(height: :fixed(6), () => {
     ui.panel("Old signs", width: :fill, border_style: border, () => rack(state.shop.stock))
@@ -57,6 +58,17 @@ fn customer(waiting: Order) {
   line([run("{waiting.theme.customer}: ", accent), run("“{waiting.theme.request}”")])
   signs = waiting.trade_ins.map(sign => sign.text).join(" and ")
   line([run("Trades in ", muted), run(signs), run(" once the job is done.", muted)])
+}
+
+// Until something is typed, the wall shows the signs that are apart, or else the oldest one, unlit.
+fn paint_wall(edit frame: Frame, typed: Word, shop: Stock) {
+  if not typed.text.is_empty() { return neon.paint_word(edit frame, typed, shop.bench()) }
+
+  apart = shop.signs_apart()
+  is_lit = not apart.is_empty()
+  shown = if is_lit { take apart } else { shop.rack.first_items(1).map(sign => sign.word) }
+  (width, height) = neon.extent(frame)
+  neon.paint_strokes(edit frame, strokes.lay_out_row(shown, width, height), is_lit)
 }
 
 // What Enter would do.
