@@ -17,6 +17,7 @@ pub data Receipt {
 }
 
 pub data App {
+  seed: Int,
   shop: Game,
   typed: Word = Word(""),
   // Whether Enter was refused, and nothing has changed since.
@@ -25,7 +26,7 @@ pub data App {
   receipt: Receipt? = none,
 }
 
-pub fn App.new(seed: Int) -> App { App { shop: Game(seed) } }
+pub fn App.new(seed: Int) -> App { App { seed, shop: Game(seed) } }
 
 fn App.retype(edit self, text: Str) {
   @typed = Word(text)

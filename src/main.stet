@@ -11,7 +11,7 @@ import ./view
 
 // Secondhand Neon: an anagram game played with the strokes of letters.
 data Options {
-  seed: u32?,  // start from this seed, to replay a game or to share one
+  seed: Int?,  // start from this seed, to replay a game or to share one
 }
 
 Options is cli.Cli { seed as "--seed N" }
@@ -39,7 +39,7 @@ fn run_on_screen(edit app: App) -> ui.Ending {
 
 fn main() -> u8 {
   options = cli.read<Options>("neon") catch e { return cli.report(e) }
-  var app = App(if options.seed is some(seed) { Int(seed) } else { Random.below(fresh_seeds) })
+  var app = App(options.seed else Random.below(fresh_seeds))
   ending = run_on_screen(edit app) catch e {
     return io.report(1, "neon: can't use the terminal: {e}")
   }

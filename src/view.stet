@@ -2,6 +2,7 @@
 import extra/term_ui as ui
 import extra/tui { Event }
 import ./app { App }
+import ./ending
 import ./game { Game, orders_per_game, rent }
 import ./palette { accent, good, money, muted }
 import ./receipt
@@ -19,16 +20,24 @@ pub fn show(edit state: App) {
       receipt.show(sold, state.shop)
     } else if state.shop.order is some(waiting) {
       workshop.show(state, waiting, rows)
+    } else {
+      ending.show(state.shop, state.seed)
     }
   }))
 }
 
 // Returns false for a key that means nothing on this screen.
 fn handle(edit state: App, event: Event) -> Bool {
-  if state.receipt is none { return workshop.handle(edit state, event) }
-  if event is not :key(:enter, _) { return false }
+  has_receipt = state.receipt is not none
+  if state.shop.order is not none and not has_receipt { return workshop.handle(edit state, event) }
 
-  state.receipt = none
+  match event {
+    :key(:enter, _) if has_receipt => state.receipt = none
+    :key(:char('n' | 'N'), _) if not has_receipt => state = App(state.seed +% 1)
+    :key(:char('r' | 'R'), _) if not has_receipt => state = App(state.seed)
+    else => return false
+  }
+
   true
 }
 

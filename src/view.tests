@@ -1,5 +1,6 @@
 // A Session runs the view with no terminal.
 // With seed 1, the shop has TAILOR, SALON and BARBER, and the first theme is fruit and veg.
+import ./offer { best_offer }
 
 type Player { state: App, session: ui.Session }
 
@@ -80,4 +81,35 @@ test "the tubes fly for under two seconds, and then the screen is still" {
   }
 
   expect player.press("") != start and player.session.next_timeout() is none
+}
+
+// Types the best offer for each order, or else the shortest word that all the signs can make.
+fn Player.finish(edit self, is_careful: Bool) -> Text {
+  for _ in 0..orders_per_game {
+    best = best_offer(@state.shop) else panic("the game ended early")
+    for hook, sign in copy @state.shop.stock.rack {
+      if best.taken_apart.has(sign.word) or not is_careful { _ = @press("{hook + 1}") }
+    }
+
+    waiting = @state.shop.order else panic("there's an offer")
+    fitting = waiting.theme.words.filter(each => @state.shop.refusal(each) is none)
+    shortest = fitting.min_by(each => each.text.size) else panic("nothing fits")
+    _ = @press("{if is_careful { best.sign.text } else { shortest.text }}\r\r")
+  }
+
+  @press("")
+}
+
+test "a careful player makes the rent, and N starts another game" {
+  var player = Player()
+  expect player.finish(true).contains("Your street") and player.state.shop.till >= rent
+  expect not player.press("\r").contains("landlord")
+  expect player.press("n").contains("Sold 0/12") and player.state.seed == 2
+}
+
+test "a wasteful player is evicted, and R starts the same game again" {
+  var player = Player()
+  opening = player.press("")
+  expect player.finish(false).contains("The landlord has come")
+  expect player.press("r") == opening
 }
