@@ -24,9 +24,16 @@ pub data App {
   was_refused: Bool = false,
   // The sale that was just made, until the player moves on.
   receipt: Receipt? = none,
+  shows_help: Bool = true,
+  is_confirming_quit: Bool = false,
 }
 
 pub fn App.new(seed: Int) -> App { App { seed, shop: Game(seed) } }
+
+// Whether quitting now would throw away any sales.
+pub fn App.is_under_way(self) -> Bool {
+  @shop.order is not none and not @shop.stock.sold.is_empty()
+}
 
 fn App.retype(edit self, text: Str) {
   @typed = Word(text)

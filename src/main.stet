@@ -1,4 +1,4 @@
-// neon [--seed N]
+// neon [SEED]
 //
 // Plays Secondhand Neon on the terminal.
 import cli
@@ -14,7 +14,7 @@ data Options {
   seed: Int?,  // start from this seed, to replay a game or to share one
 }
 
-Options is cli.Cli { seed as "--seed N" }
+Options is cli.Cli { seed as "SEED" }
 
 // A seed that we choose is short, so that it's easy to pass on.
 const fresh_seeds = 1_000_000

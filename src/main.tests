@@ -13,7 +13,7 @@ with Env = FakeEnv.new(),
 test "Esc quits, and the terminal is put back" {
   // If the key were lost, the program would rightly keep running.
   run_as_written()
-  Stdin.after(1s, "1")
+  Stdin.after(1s, "\r1")
   Stdin.after(2s, "\x1b")
   expect main() == 0 and Terminal.mode is :normal
   expect Stdout.out.contains("SECONDHAND")

@@ -4,19 +4,25 @@ import extra/tui { Event }
 import ./app { App }
 import ./ending
 import ./game { Game, orders_per_game, rent }
+import ./help
 import ./palette { accent, good, money, muted }
 import ./receipt
-import ./widgets { line, run }
+import ./widgets { key_row, line, run }
 import ./workshop
 
 pub fn show(edit state: App) {
   ui.intercept_keys(event => handle(edit state, event))
-  if ui.is_pressed(:escape) { ui.quit() }
+  if ui.is_pressed(:escape) {
+    if state.is_under_way() { state.is_confirming_quit = true } else { ui.quit() }
+  }
+
   if edit state.receipt is some(sold) { receipt.animate(edit sold) }
 
   ui.with_size((_, rows) => ui.column(height: :fill, padding: (1, 0), style: palette.page, () => {
     heading(state.shop)
-    if state.receipt is some(sold) {
+    if state.shows_help {
+      help.show()
+    } else if state.receipt is some(sold) {
       receipt.show(sold, state.shop)
     } else if state.shop.order is some(waiting) {
       workshop.show(state, waiting, rows)
@@ -24,21 +30,38 @@ pub fn show(edit state: App) {
       ending.show(state.shop, state.seed)
     }
   }))
+
+  if state.is_confirming_quit { quit_dialog(edit state) }
 }
 
 // Returns false for a key that means nothing on this screen.
 fn handle(edit state: App, event: Event) -> Bool {
-  has_receipt = state.receipt is not none
-  if state.shop.order is not none and not has_receipt { return workshop.handle(edit state, event) }
+  if state.is_confirming_quit { return false }
 
   match event {
-    :key(:enter, _) if has_receipt => state.receipt = none
-    :key(:char('n' | 'N'), _) if not has_receipt => state = App(state.seed +% 1)
-    :key(:char('r' | 'R'), _) if not has_receipt => state = App(state.seed)
+    :key(:tab, _) => state.shows_help = not state.shows_help
+    :key(:enter | :escape | :char(' '), _) if state.shows_help => state.shows_help = false
+    _ if state.shows_help => return false
+    :key(:enter, _) if state.receipt is not none => state.receipt = none
+    _ if state.receipt is not none => return false
+    _ if state.shop.order is not none => return workshop.handle(edit state, event)
+    :key(:char('n' | 'N'), _) => state = App { ..App(state.seed +% 1), shows_help: false }
+    :key(:char('r' | 'R'), _) => state = App { ..App(state.seed), shows_help: false }
     else => return false
   }
 
   true
+}
+
+fn quit_dialog(edit state: App) {
+  ui.dialog("quit", "Shut the shop?", gap: 1, () => {
+    ui.text("This game won't be saved.", align: :center)
+    key_row([("Y", "quit"), ("N", "keep playing")])
+    if ui.is_pressed(:char('y')) or ui.is_pressed(:char('Y')) { ui.quit() }
+    if ui.is_pressed(:char('n')) or ui.is_pressed(:char('N')) or ui.is_pressed(:escape) {
+      state.is_confirming_quit = false
+    }
+  })
 }
 
 fn heading(shop: Game) {

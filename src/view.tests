@@ -5,7 +5,7 @@ import ./offer { best_offer }
 type Player { state: App, session: ui.Session }
 
 fn Player.new(seed: Int = 1, size: (Int, Int) = (80, 24)) -> Player {
-  Player { state: App(seed), session: ui.Session.new(size) }
+  Player { state: App { ..App(seed), shows_help: false }, session: ui.Session.new(size) }
 }
 
 // Returns the text on the screen after these keys.
@@ -112,4 +112,49 @@ test "a wasteful player is evicted, and R starts the same game again" {
   opening = player.press("")
   expect player.finish(false).contains("The landlord has come")
   expect player.press("r") == opening
+}
+
+test "Tab shows the letters, and leaves the word as it was" {
+  var player = Player()
+  expect player.press("oni\t").contains("B ┃((   C (     D ┃(")
+  expect player.press("xyz1\r").contains("ONI_ lacks")
+}
+
+test "Esc asks before it throws away a sale" {
+  var player = Player()
+  expect player.press("12onion\r\r\x1b").contains("Shut the shop?")
+  expect not player.press(each("n", "N", "\x1b")).contains("Shut the shop?")
+  expect not player.session.has_quit() and player.state.typed.text == ""
+  _ = player.press("\x1b{each("y", "Y")}")
+  expect player.session.has_quit()
+}
+
+test "a whole game can be played at any size" {
+  var player = Player(2, each((1, 1), (20, 5), (60, 18), (200, 60)))
+  _ = player.press("\t")
+  _ = player.press("\t")
+  _ = player.finish(false)
+  expect player.state.shop.order is none
+}
+
+test "no keys lose a tube or leave the customer without a word" (seed: Int, choices: [u8; 30]) {
+  keys = ["1", "2", "3", "4", "\r", "\r", " ", "?", "q", "\x7f", "\t", "\x1b[B"]
+  var player = Player(seed, (40, 16))
+  for choice in choices {
+    waiting = player.state.shop.order else return
+    fitting =
+      waiting.theme.words.filter(each => player.state.shop.stock.on_hand().covers(each.tubes))
+    expect not fitting.is_empty()
+    typed = if choice % 5 == 0 {
+      " {fitting[choice % fitting.size].text}\r"
+    } else {
+      "{keys[choice % keys.size]}"
+    }
+
+    _ = player.press(typed)
+
+    held = player.state.shop.stock
+    in_signs = held.sold.sum(sign => sign.tubes.total())
+    expect held.received.total() == held.on_hand().total() + in_signs + held.scrap.total()
+  }
 }

@@ -49,7 +49,8 @@ pub fn show(state: App, waiting: Order, rows: Size) {
     ("Enter", "sell"),
     ("Space", "clear"),
     ("↑↓", "book"),
-    ("?", "hint, no tips"),
+    ("?", "hint"),
+    ("Tab", "help"),
     ("Esc", "quit"),
   ])
 }

@@ -25,14 +25,19 @@ fn main() {
     input_permit: exec.any_input(),
   }
 
-  // To pass arguments, write "{program} ARG" in place of `program`.
-  :started(child) = exec.start(program, options) else panic("it didn't start")
+  :started(child) = exec.start("{program} 1", options) else panic("it didn't start")
   terminal = Exec.stream(child, :input) else panic("it has no terminal")
   var screen = tui.Pane.new(80, 24, 0)
+  wait_for(terminal, edit screen, "no money for new glass")
+  terminal.add("\r".bytes)
   wait_for(terminal, edit screen, "Old signs")
   terminal.add("1".bytes)
   wait_for(terminal, edit screen, "apart →")
+  terminal.add("2onion\r".bytes)
+  wait_for(terminal, edit screen, "Till $50")
   terminal.add("\x1b".bytes)
+  wait_for(terminal, edit screen, "Shut the shop?")
+  terminal.add("y".bytes)
 
   // Read to the end, since it can't end while the terminal's buffer is full.
   while tasks.limit_waits(10s, () => terminal.next()) is not none {}
