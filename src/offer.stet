@@ -1,12 +1,17 @@
 // Finds the best that could be done for an order, to show the player afterward.
 import ./game { Game }
+import ./quote { Quote }
 import ./word { Word }
 
 pub data Offer { sign: Word, taken_apart: List<Word>, pay: Int }
 
-// What selling this sign would do, with the bench as it is.
+// What selling this sign would do, with the bench as it is and no hint taken.
 pub fn Offer.new(shop: Game, sign: Word) -> Offer {
-  Offer { sign, taken_apart: shop.stock.signs_apart(), pay: shop.quote_for(sign).total() }
+  Offer {
+    sign,
+    taken_apart: shop.stock.signs_apart(),
+    pay: Quote(sign, shop.stock.bench(), had_hint: false).total(),
+  }
 }
 
 // Tries every word with every choice of old signs. Returns none once the game is over.

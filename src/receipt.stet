@@ -62,7 +62,7 @@ fn thanks(paid: Quote) -> Str {
 
 fn comparison(sold: Receipt) -> List<Run> {
   best = sold.best
-  if sold.sale.pay >= best.pay { return [run("Yours! Nothing would have paid more.", good)] }
+  if sold.quote.total() >= best.pay { return [run("Yours! Nothing would have paid more.", good)] }
 
   [
     run(best.sign.text, strong),

@@ -158,3 +158,9 @@ test "no keys lose a tube or leave the customer without a word" (seed: Int, choi
     expect held.received.total() == held.on_hand().total() + in_signs + held.scrap.total()
   }
 }
+
+test "after a hint, the receipt still says what could have been earned" {
+  var player = Player()
+  screen = player.press("12onion\r\r1?hopscotch\r")
+  expect screen.contains("Paid       $90 ") and not screen.contains("Yours!")
+}
