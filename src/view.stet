@@ -7,7 +7,7 @@ import ./game { Game, orders_per_game, rent }
 import ./help
 import ./palette { accent, good, money, muted }
 import ./receipt
-import ./widgets { key_row, line, run }
+import ./widgets { line, run }
 import ./workshop
 
 pub fn show(edit state: App) {
@@ -54,9 +54,9 @@ fn handle(edit state: App, event: Event) -> Bool {
 }
 
 fn quit_dialog(edit state: App) {
-  ui.dialog("quit", "Shut the shop?", gap: 1, () => {
-    ui.text("This game won't be saved.", align: :center)
-    key_row([("Y", "quit"), ("N", "keep playing")])
+  ui.dialog("quit", "Shut the shop?", () => {
+    // A dialog has the terminal's own background, which may be light, so it has none of our colors.
+    ui.text("This game won't be saved.\nPress Y to quit, or N to keep playing.", align: :center)
     if ui.is_pressed(:char('y')) or ui.is_pressed(:char('Y')) { ui.quit() }
     if ui.is_pressed(:char('n')) or ui.is_pressed(:char('N')) or ui.is_pressed(:escape) {
       state.is_confirming_quit = false

@@ -164,3 +164,9 @@ test "after a hint, the receipt still says what could have been earned" {
   screen = player.press("12onion\r\r1?hopscotch\r")
   expect screen.contains("Paid       $90 ") and not screen.contains("Yours!")
 }
+
+test "Esc clears a word before it quits" {
+  var player = Player()
+  _ = player.press("oni\x1b")
+  expect player.state.typed.text == "" and not player.session.has_quit()
+}

@@ -25,6 +25,7 @@ pub fn handle(edit state: App, event: Event) -> Bool {
     :key(:backspace, _) => state.delete_letter()
     :key(:char(' '), :plain) | :key(:char('u'), :ctrl) => state.clear_word()
     :key(:char('?'), _) => state.shop.take_hint()
+    :key(:escape, _) if not state.typed.text.is_empty() => state.clear_word()
     :key(:enter, _) => state.sell()
     else => return false
   }
