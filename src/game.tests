@@ -50,3 +50,14 @@ test "a seed repeats a game, and other seeds give other customers" {
   expect Game(7).order == Game(7).order and Game(7).stock == Game(7).stock
   expect Set.of(List.filled_by(40, seed => Game(seed).waiting().theme.name)).size >= 10
 }
+
+test "a seed brings the same trade-ins however it's played" (seed: Int) {
+  var thrifty = Game(seed), lavish = Game(seed)
+  for _ in 0..orders_per_game {
+    expect thrifty.waiting().trade_ins == lavish.waiting().trade_ins
+    thrifty.take_all_apart()
+    lavish.take_all_apart()
+    thrifty.sell(thrifty.accepted_words().sorted_by(each => each.tubes.total())[0])
+    lavish.sell(lavish.accepted_words().sorted_by(each => -each.tubes.total())[0])
+  }
+}

@@ -16,8 +16,11 @@ pub fn choose_theme(themes: [Theme], available: Tubes, served: [Text], edit rng:
   proved require themes.any(theme => theme.is_within_reach(available))
   claim result.is_within_reach(available)
 
-  var candidates = themes.filter(theme => theme.is_within_reach(available))
-  rng.shuffle(edit candidates)
+  // Shuffling all of them draws the same numbers however the game has gone, so that a seed always
+  // brings the same trade-ins.
+  var shuffled = copy themes
+  rng.shuffle(edit shuffled)
+  candidates = shuffled.filter(theme => theme.is_within_reach(available))
   candidates.max_by(theme => {
     choices = theme.words.count(each => available.covers(each.tubes))
     (not served.has(theme.name), min(choices, fair_choice))
