@@ -21,6 +21,9 @@ pub fn choose_theme(themes: [Theme], available: Tubes, served: [Text], edit rng:
   var shuffled = copy themes
   rng.shuffle(edit shuffled)
   candidates = shuffled.filter(theme => theme.is_within_reach(available))
+
+  // So the panic below can't happen.
+  prove candidates.size > 0
   candidates.max_by(theme => {
     choices = theme.words.count(each => available.covers(each.tubes))
     (not served.has(theme.name), min(choices, fair_choice))

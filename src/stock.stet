@@ -60,7 +60,16 @@ fn tubes_in(signs: [OldSign]) -> Tubes {
 }
 
 // What a word can be built from: the drawer, and the signs that are apart.
-pub fn Stock.bench(self) -> Tubes { @drawer.plus(tubes_in(@rack.filter(sign => sign.is_apart))) }
+pub fn Stock.bench(self) -> Tubes {
+  // The bench never offers a tube that the shop doesn't have, and can offer all that it does.
+  claim every kind: Kind { @drawer.count(kind) <= result.count(kind) <= @held(kind) }
+  claim if @rack.all(sign => sign.is_apart) {
+    every kind: Kind { result.count(kind) == @held(kind) }
+  }
+
+  prove every kind: Kind { is_split(@rack, kind) } by { whole_or_apart(@rack, kind) }
+  @drawer.plus(tubes_in(@rack.filter(sign => sign.is_apart)))
+}
 
 pub fn Stock.signs_apart(self) -> List<Word> {
   @rack.filter(sign => sign.is_apart).map(sign => sign.word)
