@@ -1,5 +1,4 @@
 // The shape of each letter, tube by tube.
-import arrays
 import ./tubes { Kind }
 import ./word { Word }
 
@@ -12,7 +11,7 @@ const points_per_stroke = 21
 pub data Point { x: F64, y: F64 }
 
 // Straight tubes have as many points as curves, so that any stroke can be blended into another.
-pub data Stroke { kind: Kind, points: [Point; points_per_stroke] }
+pub data Stroke { kind: Kind, points: List<Point> } where points.size == points_per_stroke
 
 pub fn Point.toward(self, goal: Point, share: F64) -> Point {
   Point { x: @x + (goal.x - @x) * share, y: @y + (goal.y - @y) * share }
@@ -26,13 +25,15 @@ pub fn Stroke.toward(self, goal: Stroke, share: F64) -> Stroke {
 
 // Scales the stroke, and then moves it right and down.
 pub fn Stroke.placed(self, right: F64, down: F64, scale: F64 = 1.0) -> Stroke {
-  points =
-    arrays.map(@points, each => Point { x: each.x * scale + right, y: each.y * scale + down })
+  points = @points.map(each => Point { x: each.x * scale + right, y: each.y * scale + down })
   Stroke { kind: @kind, points }
 }
 
 fn traced(kind: Kind, point_at: fn(F64) -> Point) -> Stroke {
-  Stroke { kind, points: arrays.filled_by(at => point_at(F64(at) / F64(points_per_stroke - 1))) }
+  Stroke {
+    kind,
+    points: List.filled_by(points_per_stroke, at => point_at(F64(at) / F64(points_per_stroke - 1))),
+  }
 }
 
 fn line(kind: Kind, x1: F64, y1: F64, x2: F64, y2: F64) -> Stroke {
