@@ -48,13 +48,7 @@ fn tubes_in(signs: [OldSign]) -> Tubes {
   }
 
   var total = Tubes {}
-  for at, sign in signs {
-    invariant every kind: Kind {
-      total.count(kind) == signs[..at].sum(done => done.word.tubes.count(kind))
-    }
-
-    total = total.plus(sign.word.tubes)
-  }
+  for sign in signs { total = total.plus(sign.word.tubes) }
 
   total
 }

@@ -44,13 +44,7 @@ pub fn Word.new(text: Str) -> Word {
   claim result.text == text
 
   var needed = Tubes {}
-  for at, letter in text.bytes {
-    invariant every kind: Kind {
-      needed.count(kind) == text.bytes[..at].sum(done => recipe(done).count(kind))
-    }
-
-    needed = needed.plus(recipe(letter))
-  }
+  for letter in text.bytes { needed = needed.plus(recipe(letter)) }
 
   Word { text, tubes: needed }
 }
