@@ -14,3 +14,15 @@
 5. I'm never stuck: each customer's theme has a word that I can build from what I have now.
 6. My leftovers and the trade-ins are there for the next order. Only what has no room is scrapped.
 7. The screen doesn't lie: a tube lights up exactly when I have it, and I'm paid what was quoted.
+
+## Other rules
+- The shop opens with three old signs and an empty drawer.
+- Each customer trades in one sign, and every third brings two. They're handed over after the sale.
+- A sale uses up every sign that's apart, even one whose tubes the word didn't need.
+- No old sign is in any book, so none can be sold again as it is.
+- A customer only comes back if no new one can be served. Among those left, one with six or more
+  words in reach comes first.
+- A seed fixes the opening signs and the trade-ins. The customers also depend on what's in stock.
+- Takings under $850 end in EVICTED. $850 earns OPEN, $1,000 FAMOUS and $1,100 LEGEND.
+- After the last order, N starts the next seed and R replays this one.
+- Nothing is saved. Esc asks first if a game has sales in it, and Ctrl-C doesn't.
