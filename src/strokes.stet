@@ -99,7 +99,8 @@ pub fn lay_out(sign: Word, width: F64, height: F64) -> List<Stroke> {
   scale = min(min(width / (count * 16.0), height / (letter_height + 4.0)), 1.0)
   pitch = snapped(min(width / count, 20.0 * scale), 2)
   left = snapped((width - pitch * (count - 1.0) - letter_width * scale) / 2.0, 2)
-  top = snapped((height - letter_height * scale) / 2.0 - 2.0, 4) + 2.0
+  margin = (height - letter_height * scale) / 2.0
+  top = if margin < 2.0 { 0.0 } else { snapped(margin - 2.0, 4) + 2.0 }
 
   var all = List<Stroke>()
   for at, letter in sign.text.bytes {

@@ -8,7 +8,8 @@ test "each letter is drawn with just the tubes that it costs" {
 
 test "a word stays inside its box" {
   width = each(60.0, 156.0, 400.0)
-  for stroke in lay_out(Word(each("Q", "WWWWWWWWW", "CHOCOLATE")), width, 24) {
-    expect stroke.points.all(point => -0.5 <= point.x < width and 0.0 <= point.y < 24.0)
+  height = each(8.0, 20.0, 24.0, 28.0)
+  for stroke in lay_out(Word(each("Q", "WWWWWWWWW", "CHOCOLATE")), width, height) {
+    expect stroke.points.all(point => -0.5 <= point.x < width and 0.0 <= point.y < height)
   }
 }

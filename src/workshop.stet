@@ -113,7 +113,9 @@ fn rack(shop: Stock) {
       continue
     }
 
-    name: List<Run> = [run(" {hook + 1} {sign.word.text.pad_end(8)}", strong)]
+    // The name changes color too, since a narrow screen cuts off the status.
+    style = if sign.is_apart { good } else { strong }
+    name: List<Run> = [run(" {hook + 1} {sign.word.text.pad_end(8)}", style)]
     status = if sign.is_apart { run("   apart →", good) } else { run("   whole", muted) }
     line(name + tube_counts(sign.word.tubes) + [status])
   }
