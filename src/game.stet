@@ -93,6 +93,7 @@ pub fn Game.new(seed: Int) -> Game {
 pub fn Game.set_apart(edit self, hook: Size, is_apart: Bool) {
   require hook < @stock.rack.size
   claim @stock.received == old @stock.received
+  claim @stock.rack[hook].is_apart == is_apart
 
   @stock.set_apart(hook, is_apart)
 }

@@ -86,6 +86,8 @@ pub fn overflow(leftovers: Tubes) -> Tubes { leftovers.beyond(full_drawer) }
 pub fn Stock.set_apart(edit self, hook: Size, is_apart: Bool) {
   require hook < @rack.size
   claim every kind: Kind { @held(kind) == (old self).held(kind) }
+  claim @rack.size == (old @rack).size and @rack[hook].is_apart == is_apart
+  claim every other in 0..@rack.size { other == hook or @rack[other] == (old @rack)[other] }
   claim identical(self, Stock { ..old self, rack: @rack })
 
   @rack[hook].is_apart = is_apart
