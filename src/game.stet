@@ -45,6 +45,14 @@ spec fn holds(shop: Stock, needed: Tubes) -> Bool {
     and needed.curve <= shop.held(:curve)
 }
 
+spec fn fits_bench(shop: Stock, sign: Word) -> Bool {
+  every kind in Kind.all { sign.tubes.count(kind) <= shop.loose(kind) }
+}
+
+spec fn Game.is_on_theme(self, sign: Word) -> Bool {
+  @order is some(waiting) and waiting.theme.words.any(each => each.text == sign.text)
+}
+
 // Every third customer brings two signs.
 fn trade_in_count(order_number: Int) -> Size {
   if order_number % 3 == 0 { 2 } else { 1 }
@@ -108,6 +116,20 @@ pub fn Game.take_hint(edit self) {
 pub fn Game.quote_for(self, sign: Word) -> Quote { Quote(sign, @stock.bench(), @had_hint) }
 
 pub fn Game.refusal(self, sign: Word) -> Refusal? {
+  // The reason that's given is the true one.
+  claim match result {
+    none => @is_on_theme(sign) and fits_bench(@stock, sign)
+    some(:closed) => @order is none
+    some(:off_theme) => @order is not none and not @is_on_theme(sign)
+    some(:short_of(_)) => @is_on_theme(sign) and not fits_bench(@stock, sign)
+  }
+
+  claim if result is some(:short_of(missing)) {
+    every kind: Kind {
+      missing.count(kind) == max(sign.tubes.count(kind) - @stock.loose(kind), 0)
+    }
+  }
+
   waiting = @order else return :closed
   if not waiting.theme.has(sign.text) { return :off_theme }
   bench = @stock.bench()
@@ -116,10 +138,7 @@ pub fn Game.refusal(self, sign: Word) -> Refusal? {
 
 // Fills the order, takes its trade-ins and calls the next customer.
 pub fn Game.sell(edit self, sign: Word) {
-  claim succeeds
-    == (old @order is some(waiting)
-      and waiting.theme.words.any(each => each.text == sign.text)
-      and (old @stock).bench().covers(sign.tubes))
+  claim succeeds == ((old self).is_on_theme(sign) and fits_bench(old @stock, sign))
   claim if fails { identical(self, old self) }
   claim if succeeds { @stock.sold == old @stock.sold + [sign] }
   claim if succeeds { @till == old @till + (old self).quote_for(sign).total() }

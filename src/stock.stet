@@ -55,6 +55,8 @@ fn tubes_in(signs: [OldSign]) -> Tubes {
 
 // What a word can be built from: the drawer, and the signs that are apart.
 pub fn Stock.bench(self) -> Tubes {
+  claim every kind: Kind { result.count(kind) == @loose(kind) }
+
   // The bench never offers a tube that the shop doesn't have, and can offer all that it does.
   claim every kind: Kind { @drawer.count(kind) <= result.count(kind) <= @held(kind) }
   claim if @rack.all(sign => sign.is_apart) {
@@ -80,6 +82,13 @@ pub spec fn Stock.held(self, kind: Kind) -> Int {
   @drawer.count(kind) + @rack.sum(sign => sign.word.tubes.count(kind))
 }
 
+// The tubes in stock that aren't part of a whole sign.
+pub spec fn Stock.loose(self, kind: Kind) -> Int {
+  @held(kind) - @whole_signs().sum(sign => sign.word.tubes.count(kind))
+}
+
+pub spec fn Stock.whole_signs(self) -> [OldSign] { @rack.filter(sign => not sign.is_apart) }
+
 // The leftovers that the drawer has no room for.
 pub fn overflow(leftovers: Tubes) -> Tubes { leftovers.beyond(full_drawer) }
 
@@ -87,6 +96,7 @@ pub fn Stock.set_apart(edit self, hook: Size, is_apart: Bool) {
   require hook < @rack.size
   claim every kind: Kind { @held(kind) == (old self).held(kind) }
   claim @rack.size == (old @rack).size and @rack[hook].is_apart == is_apart
+  claim @rack[hook].word == (old @rack)[hook].word
   claim every other in 0..@rack.size { other == hook or @rack[other] == (old @rack)[other] }
   claim identical(self, Stock { ..old self, rack: @rack })
 
