@@ -3,7 +3,7 @@ import random { Rng }
 import ./catalog { built_in }
 import ./order { Order, choose_theme }
 import ./quote { Quote }
-import ./stock { Stock }
+import ./stock { OldSign, Stock }
 import ./tubes { Kind, Tubes }
 import ./vocabulary { Theme, Vocabulary }
 import ./word { Word }
@@ -53,6 +53,24 @@ spec fn Game.is_on_theme(self, sign: Word) -> Bool {
   @order is some(waiting) and waiting.theme.words.any(each => each.text == sign.text)
 }
 
+// The signs that want a hook, oldest first.
+spec fn to_hang(rack: [OldSign], trade_ins: [Word]) -> [OldSign] {
+  rack + trade_ins.map(each => OldSign { word: each })
+}
+
+// Claims give the shop's room in numbers, so that they don't follow a slip in the code's constants.
+spec fn newest_four(signs: [OldSign]) -> [OldSign] { signs[max(signs.size - 4, 0)..] }
+
+spec fn tubes_pushed_off(signs: [OldSign], kind: Kind) -> Int {
+  signs[..max(signs.size - 4, 0)].sum(sign => sign.word.tubes.count(kind))
+}
+
+// The tubes that a sale leaves with no room, in the drawer or on the rack.
+spec fn without_room(shop: Stock, sign: Word, trade_ins: [Word], kind: Kind) -> Int {
+  max(shop.loose(kind) - sign.tubes.count(kind) - 3, 0)
+    + tubes_pushed_off(to_hang(shop.whole_signs(), trade_ins), kind)
+}
+
 // Every third customer brings two signs.
 fn trade_in_count(order_number: Int) -> Size {
   if order_number % 3 == 0 { 2 } else { 1 }
@@ -74,6 +92,12 @@ fn take_in_all(edit shop: Stock, signs: [Word]) {
       == (old shop.received).count(kind) + signs.sum(sign => sign.tubes.count(kind))
   }
 
+  claim shop.rack == newest_four(to_hang(old shop.rack, signs))
+  claim every kind: Kind {
+    shop.scrap.count(kind)
+      == (old shop.scrap).count(kind) + tubes_pushed_off(to_hang(old shop.rack, signs), kind)
+  }
+
   claim if signs.size > 0 { holds(shop, signs[signs.size - 1].tubes) }
 
   for at, sign in signs {
@@ -81,6 +105,13 @@ fn take_in_all(edit shop: Stock, signs: [Word]) {
     invariant every kind: Kind {
       shop.received.count(kind)
         == (old shop.received).count(kind) + signs[..at].sum(done => done.tubes.count(kind))
+    }
+
+    invariant shop.rack == newest_four(to_hang(old shop.rack, signs[..at]))
+    invariant every kind: Kind {
+      shop.scrap.count(kind)
+        == (old shop.scrap).count(kind)
+          + tubes_pushed_off(to_hang(old shop.rack, signs[..at]), kind)
     }
 
     invariant if at > 0 { holds(shop, signs[at - 1].tubes) }
@@ -148,6 +179,25 @@ pub fn Game.sell(edit self, sign: Word) {
     every kind: Kind {
       @stock.received.count(kind)
         == (old @stock.received).count(kind) + waiting.trade_ins.sum(each => each.tubes.count(kind))
+    }
+  }
+
+  // The leftovers, the whole signs and the trade-ins are there for the next order, and only what
+  // has no room is scrapped.
+  claim if succeeds {
+    every kind: Kind {
+      @stock.drawer.count(kind) == min((old @stock).loose(kind) - sign.tubes.count(kind), 3)
+    }
+  }
+
+  claim if succeeds and old @order is some(waiting) {
+    @stock.rack == newest_four(to_hang((old @stock).whole_signs(), waiting.trade_ins))
+  }
+
+  claim if succeeds and old @order is some(waiting) {
+    every kind: Kind {
+      @stock.scrap.count(kind)
+        == (old @stock.scrap).count(kind) + without_room(old @stock, sign, waiting.trade_ins, kind)
     }
   }
 

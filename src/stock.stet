@@ -111,6 +111,7 @@ pub fn Stock.take_in(edit self, sign: Word) {
     @rack == old @rack + [OldSign { word: sign }] and @scrap == old @scrap
   } else {
     @rack == (old @rack)[1..] + [OldSign { word: sign }]
+      and @scrap == (old @scrap).plus((old @rack)[0].word.tubes)
   }
 
   if @rack.size == rack_hooks { @scrap = @scrap.plus(@rack.remove(0).word.tubes) }
@@ -125,6 +126,19 @@ pub fn Stock.build(edit self, sign: Word) {
   claim @received == old @received
   claim if succeeds {
     @sold == old @sold + [sign] and @rack == (old @rack).filter(each => not each.is_apart)
+  }
+
+  claim if succeeds {
+    every kind: Kind {
+      @drawer.count(kind) == min((old self).loose(kind) - sign.tubes.count(kind), drawer_depth)
+    }
+  }
+
+  claim if succeeds {
+    every kind: Kind {
+      @scrap.count(kind) - (old @scrap).count(kind)
+        == max((old self).loose(kind) - sign.tubes.count(kind) - drawer_depth, 0)
+    }
   }
 
   // No tube is scrapped while the drawer has room for it, and none comes back from the scrap.
