@@ -29,6 +29,16 @@ pub type Game {
   // Each customer brings enough to serve the next one.
   claim if @order is some(waiting) { are_old_signs(built_in, waiting.trade_ins) }
   claim (@order is none) == (@stock.sold.size >= orders_per_game)
+  // Only a sale moves glass or money, changes the customer or lifts the cost of a hint.
+  claim every method except [sell] {
+    @stock.received == old @stock.received
+      and @stock.drawer == old @stock.drawer
+      and @stock.scrap == old @stock.scrap
+      and @stock.sold == old @stock.sold
+      and @till == old @till
+      and @order == old @order
+      and (@had_hint or not old @had_hint)
+  }
 
 spec fn can_serve(shop: Stock, theme: Theme) -> Bool {
   any each in theme.words { holds(shop, each.tubes) }
@@ -121,7 +131,12 @@ fn take_in_all(edit shop: Stock, signs: [Word]) {
 }
 
 pub fn Game.new(seed: Int) -> Game {
-  claim result.order is not none and result.till == 0
+  claim result.order is not none and result.till == 0 and not result.had_hint
+
+  // The shop opens with three whole signs, and no other glass.
+  claim result.stock.rack.size == 3 and result.stock.rack.all(sign => not sign.is_apart)
+  claim result.stock.drawer == Tubes {} and result.stock.scrap == Tubes {}
+  claim result.stock.sold.is_empty()
 
   var rng = random.new(seed), shop = Stock()
   take_in_all(edit shop, rng.sample(built_in.old_signs, opening_signs))
@@ -131,8 +146,13 @@ pub fn Game.new(seed: Int) -> Game {
 
 pub fn Game.set_apart(edit self, hook: Size, is_apart: Bool) {
   require hook < @stock.rack.size
-  claim @stock.received == old @stock.received
-  claim @stock.rack[hook].is_apart == is_apart
+  claim @stock.rack.size == (old @stock.rack).size
+  claim @stock.rack[hook] == OldSign { ..(old @stock.rack)[hook], is_apart }
+  claim every other in 0..@stock.rack.size {
+    other == hook or @stock.rack[other] == (old @stock.rack)[other]
+  }
+
+  claim identical(self, Game { ..old self, stock: @stock })
 
   @stock.set_apart(hook, is_apart)
 }
@@ -173,6 +193,7 @@ pub fn Game.sell(edit self, sign: Word) {
   claim if fails { identical(self, old self) }
   claim if succeeds { @stock.sold == old @stock.sold + [sign] }
   claim if succeeds { @till == old @till + (old self).quote_for(sign).total() }
+  claim if succeeds { not @had_hint }
 
   // The only glass that comes in is the customer's trade-ins.
   claim if succeeds and old @order is some(waiting) {

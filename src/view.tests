@@ -59,6 +59,13 @@ test "a hint marks the words that fit, and costs the tip" {
   expect player.press(" f").contains("│ FIG fennel ")
 }
 
+test "no key makes a hint free again" {
+  var player = Player()
+  detour = each("22", "11", "9", "x\x7f", " ", "x\x1b", "\r", "\t\t", "?")
+  _ = player.press("1?{detour}")
+  expect player.press("fig\r").contains("Till $30 ")
+}
+
 test "the receipt accounts for every tube, and waits for Enter" {
   var player = Player()
   screen = player.press("12onion\rabc1?")
