@@ -164,7 +164,20 @@ pub fn Game.take_hint(edit self) {
   @had_hint = true
 }
 
-pub fn Game.quote_for(self, sign: Word) -> Quote { Quote(sign, @stock.bench(), @had_hint) }
+pub fn Game.quote_for(self, sign: Word) -> Quote {
+  claim result.total() == @pay_for(sign)
+
+  Quote(sign, @stock.bench(), @had_hint)
+}
+
+// $10 a letter. With no hint, also $10 for each kind that's used up, and $50 for a bare bench.
+spec fn Game.pay_for(self, sign: Word) -> Int {
+  if @had_hint { return 10 * sign.text.size }
+
+  used_up = Kind.all.count(kind => 0 < sign.tubes.count(kind) == @stock.loose(kind))
+  is_bare = every kind in Kind.all { sign.tubes.count(kind) == @stock.loose(kind) }
+  10 * sign.text.size + 10 * used_up + if is_bare { 50 } else { 0 }
+}
 
 pub fn Game.refusal(self, sign: Word) -> Refusal? {
   // The reason that's given is the true one.
@@ -240,6 +253,11 @@ pub fn Game.sell(edit self, sign: Word) {
 // What a sale would scrap: leftovers with no room in the drawer, and signs with none on the rack.
 pub fn Game.scrap_from(self, sign: Word) -> Tubes {
   require @refusal(sign) is none
+  claim if @order is some(waiting) {
+    every kind: Kind {
+      result.count(kind) == without_room(@stock, sign, waiting.trade_ins, kind)
+    }
+  }
 
   var trial = copy self
   trial.sell(sign) catch _ { panic("a word with no refusal sells") }

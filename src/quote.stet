@@ -22,6 +22,10 @@ pub fn Quote.new(sign: Word, bench: Tubes, had_hint: Bool) -> Quote {
   claim result.price == 10 * sign.text.size
   claim if had_hint { result.tip == 0 and result.bonus == 0 }
   claim (result.bonus > 0) == (sign.tubes == bench and not had_hint)
+  claim result.bonus == 0 or result.bonus == 50
+  claim if not had_hint {
+    result.tip == 10 * Kind.all.count(kind => 0 < sign.tubes.count(kind) == bench.count(kind))
+  }
 
   price = price_per_letter * sign.text.size
   if had_hint { return Quote { price } }
