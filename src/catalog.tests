@@ -19,3 +19,8 @@ test "any old sign by itself has the tubes for a word" {
     })
   }
 }
+
+// A game remembers whom it has served by their themes' names.
+test "no two themes have the same name" {
+  expect Set.of(built_in.themes.map(theme => theme.name)).size == built_in.themes.size
+}

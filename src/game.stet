@@ -29,6 +29,11 @@ pub type Game {
   // Each customer brings enough to serve the next one.
   claim if @order is some(waiting) { are_old_signs(built_in, waiting.trade_ins) }
   claim (@order is none) == (@stock.sold.size >= orders_per_game)
+  // A customer only comes back if no new one can be served.
+  claim if @order is some(waiting) and @served.has(waiting.theme.name) {
+    has_no_newcomer(built_in, @stock, @served)
+  }
+  claim if @order is some(waiting) { built_in.themes.has(waiting.theme) }
   // Only a sale moves glass or money, changes the customer or lifts the cost of a hint.
   claim every method except [sell] {
     @stock.received == old @stock.received
@@ -37,11 +42,16 @@ pub type Game {
       and @stock.sold == old @stock.sold
       and @till == old @till
       and @order == old @order
+      and @served == old @served
       and (@had_hint or not old @had_hint)
   }
 
 spec fn can_serve(shop: Stock, theme: Theme) -> Bool {
   any each in theme.words { holds(shop, each.tubes) }
+}
+
+spec fn has_no_newcomer(words: Vocabulary, shop: Stock, served: [Text]) -> Bool {
+  every theme in words.themes { served.has(theme.name) or not can_serve(shop, theme) }
 }
 
 spec fn are_old_signs(words: Vocabulary, signs: [Word]) -> Bool {
@@ -88,7 +98,8 @@ fn trade_in_count(order_number: Int) -> Size {
 
 fn next_order(words: Vocabulary, shop: Stock, served: [Text], edit rng: Rng) -> Order {
   proved require any sign in words.old_signs { holds(shop, sign.tubes) }
-  claim can_serve(shop, result.theme)
+  claim can_serve(shop, result.theme) and words.themes.has(result.theme)
+  claim if served.has(result.theme.name) { has_no_newcomer(words, shop, served) }
   claim are_old_signs(words, result.trade_ins)
 
   theme = choose_theme(words.themes, shop.on_hand(), served, edit rng)
@@ -136,7 +147,7 @@ pub fn Game.new(seed: Int) -> Game {
   // The shop opens with three whole signs, and no other glass.
   claim result.stock.rack.size == 3 and result.stock.rack.all(sign => not sign.is_apart)
   claim result.stock.drawer == Tubes {} and result.stock.scrap == Tubes {}
-  claim result.stock.sold.is_empty()
+  claim result.stock.sold.is_empty() and result.served.is_empty()
 
   var rng = random.new(seed), shop = Stock()
   take_in_all(edit shop, rng.sample(built_in.old_signs, opening_signs))
@@ -207,6 +218,9 @@ pub fn Game.sell(edit self, sign: Word) {
   claim if succeeds { @stock.sold == old @stock.sold + [sign] }
   claim if succeeds { @till == old @till + (old self).quote_for(sign).total() }
   claim if succeeds { not @had_hint }
+  claim if succeeds and old @order is some(waiting) {
+    @served == old @served + [waiting.theme.name]
+  }
 
   // The only glass that comes in is the customer's trade-ins.
   claim if succeeds and old @order is some(waiting) {

@@ -14,7 +14,21 @@ pub data Order { theme: Theme, trade_ins: List<Word> }
 // one with a choice of words.
 pub fn choose_theme(themes: [Theme], available: Tubes, served: [Text], edit rng: Rng) -> Theme {
   proved require themes.any(theme => theme.is_within_reach(available))
-  claim result.is_within_reach(available)
+  claim result.is_within_reach(available) and themes.has(result)
+
+  // A customer only comes back if no new one can be served.
+  claim if served.has(result.name) {
+    every other in themes {
+      served.has(other.name) or not other.is_within_reach(available)
+    }
+  }
+
+  // One with under six words in reach only comes if nobody who's as new has more.
+  claim every other in themes {
+    if other.is_within_reach(available) and served.has(other.name) == served.has(result.name) {
+      words_in_reach(result, available) >= min(words_in_reach(other, available), 6)
+    }
+  }
 
   // Shuffling all of them draws the same numbers however the game has gone, so that a seed always
   // brings the same trade-ins.
@@ -28,4 +42,8 @@ pub fn choose_theme(themes: [Theme], available: Tubes, served: [Text], edit rng:
     choices = theme.words.count(each => available.covers(each.tubes))
     (not served.has(theme.name), min(choices, fair_choice))
   }) else panic("some theme is within reach")
+}
+
+spec fn words_in_reach(theme: Theme, available: Tubes) -> Int {
+  theme.words.count(each => available.covers(each.tubes))
 }

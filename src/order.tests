@@ -20,3 +20,14 @@ test "a new customer with a choice of words comes first" (seed: u8) {
 test "a customer comes back before one who can't be served" (seed: u8) {
   expect chosen(["wide", "narrow"], seed) == "wide"
 }
+
+test "six words in reach come before five, and seven are no better than six" {
+  words: List<Str> = ["I", "IS", "IN", "ON", "OK", "OR", "ION"]
+  rivals = [theme_of("five", words[..5]), theme_of("six", words[..6]), theme_of("seven", words)]
+  var rng = random.new(1), names = Set<Text>()
+  for _ in 0..50 {
+    names.add(choose_theme(rivals, Word("MOP").tubes, [], edit rng).name)
+  }
+
+  expect names.keys().sorted() == ["seven", "six"]
+}
