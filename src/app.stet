@@ -3,7 +3,7 @@ import ./game { Game }
 import ./offer { Offer, best_offer }
 import ./order { Order }
 import ./quote { Quote }
-import ./tubes { Tubes }
+import ./tubes { Kind, Tubes }
 import ./word { Word, max_letters }
 
 pub data Receipt {
@@ -36,6 +36,8 @@ pub fn App.is_under_way(self) -> Bool {
 }
 
 fn App.retype(edit self, text: Str) {
+  claim identical(self, App { ..old self, typed: @typed, was_refused: false })
+
   @typed = Word(text)
   @was_refused = false
 }
@@ -62,10 +64,38 @@ pub fn App.toggle_sign(edit self, hook: Size) {
 }
 
 pub fn App.sell(edit self) {
+  spec was = old @shop
+  spec sign = old @typed
+
+  // A word that's refused costs nothing, and is still there to be mended.
+  claim if not was.accepts(sign) { identical(self, App { ..old self, was_refused: true }) }
+
+  // The receipt has the sale that was made, with what it paid and what it scrapped.
+  claim if was.accepts(sign) { @receipt is not none }
+  claim if was.accepts(sign) and @receipt is some(slip) {
+    slip.quote == was.quote_for(sign) and @shop.till == was.till + slip.quote.total()
+  }
+
+  claim if was.accepts(sign) and @receipt is some(slip) {
+    every kind: Kind {
+      @shop.stock.scrap.count(kind) == was.stock.scrap.count(kind) + slip.scrapped.count(kind)
+    }
+  }
+
+  claim if was.accepts(sign) and @receipt is some(slip) {
+    was.order == slip.order
+      and slip.sale.sign == sign
+      and @shop.stock.sold == was.stock.sold + [sign]
+  }
+
   before = @shop
   @shop.sell(@typed) catch _ {
     @was_refused = true
     return
+  }
+
+  prove every kind: Kind {
+    @shop.stock.scrap.count(kind) >= before.stock.scrap.count(kind)
   }
 
   @receipt = Receipt {

@@ -28,7 +28,12 @@ pub type Game {
   claim if @order is some(waiting) { can_serve(@stock, waiting.theme) }
   // Each customer brings enough to serve the next one.
   claim if @order is some(waiting) { are_old_signs(built_in, waiting.trade_ins) }
-  claim (@order is none) == (@stock.sold.size >= orders_per_game)
+  // The third, sixth, ninth and twelfth customers bring two signs, and the others bring one.
+  claim if @order is some(waiting) {
+    waiting.trade_ins.size == if @stock.sold.size is 2 | 5 | 8 | 11 { 2 } else { 1 }
+  }
+  claim (@order is none) == (@stock.sold.size >= 12)
+  claim @served.size == @stock.sold.size
   // A customer only comes back if no new one can be served.
   claim if @order is some(waiting) and @served.has(waiting.theme.name) {
     has_no_newcomer(built_in, @stock, @served)
@@ -73,6 +78,10 @@ spec fn Game.is_on_theme(self, sign: Word) -> Bool {
   @order is some(waiting) and waiting.theme.words.any(each => each.text == sign.text)
 }
 
+pub spec fn Game.accepts(self, sign: Word) -> Bool {
+  @is_on_theme(sign) and fits_bench(@stock, sign)
+}
+
 // The signs that want a hook, oldest first.
 spec fn to_hang(rack: [OldSign], trade_ins: [Word]) -> [OldSign] {
   rack + trade_ins.map(each => OldSign { word: each })
@@ -101,6 +110,7 @@ fn next_order(words: Vocabulary, shop: Stock, served: [Text], edit rng: Rng) -> 
   claim can_serve(shop, result.theme) and words.themes.has(result.theme)
   claim if served.has(result.theme.name) { has_no_newcomer(words, shop, served) }
   claim are_old_signs(words, result.trade_ins)
+  claim result.trade_ins.size == trade_in_count(served.size + 1)
 
   theme = choose_theme(words.themes, shop.on_hand(), served, edit rng)
   Order { theme, trade_ins: rng.sample(words.old_signs, trade_in_count(served.size + 1)) }
@@ -193,7 +203,7 @@ spec fn Game.pay_for(self, sign: Word) -> Int {
 pub fn Game.refusal(self, sign: Word) -> Refusal? {
   // The reason that's given is the true one.
   claim match result {
-    none => @is_on_theme(sign) and fits_bench(@stock, sign)
+    none => @accepts(sign)
     some(:closed) => @order is none
     some(:off_theme) => @order is not none and not @is_on_theme(sign)
     some(:short_of(_)) => @is_on_theme(sign) and not fits_bench(@stock, sign)
@@ -213,7 +223,7 @@ pub fn Game.refusal(self, sign: Word) -> Refusal? {
 
 // Fills the order, takes its trade-ins and calls the next customer.
 pub fn Game.sell(edit self, sign: Word) {
-  claim succeeds == ((old self).is_on_theme(sign) and fits_bench(old @stock, sign))
+  claim succeeds == (old self).accepts(sign)
   claim if fails { identical(self, old self) }
   claim if succeeds { @stock.sold == old @stock.sold + [sign] }
   claim if succeeds { @till == old @till + (old self).quote_for(sign).total() }
@@ -261,6 +271,11 @@ pub fn Game.sell(edit self, sign: Word) {
     next_order(built_in, @stock, @served, edit @rng)
   } else {
     none
+  }
+
+  prove @served.size == @stock.sold.size
+  prove if @order is some(waiting) {
+    waiting.trade_ins.size == if @stock.sold.size is 2 | 5 | 8 | 11 { 2 } else { 1 }
   }
 }
 

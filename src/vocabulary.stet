@@ -11,7 +11,7 @@ pub fn Theme.is_within_reach(self, available: Tubes) -> Bool {
 }
 
 // Any old sign, by itself, has the tubes for some word. So a shop that has just been handed one
-// always has a customer that it can serve.
+// always has a customer that it can serve. It takes three signs to open the shop.
 pub data Vocabulary { themes: List<Theme>, old_signs: List<Word> }
-  where old_signs.size > 0
+  where old_signs.size >= 3
     and old_signs.all(sign => themes.any(theme => theme.is_within_reach(sign.tubes)))
