@@ -2,13 +2,22 @@
 import extra/tui { Frame, Style }
 import ./palette { Rgb }
 import ./strokes { Point, Stroke }
-import ./tubes { Tubes }
+import ./tubes { Kind, Tubes }
 import ./word { Word }
 
 data Tube { stroke: Stroke, is_lit: Bool }
 
 // Hands out the available tubes from left to right. The strokes that go without stay dark.
 fn light(all: [Stroke], available: Tubes) -> List<Tube> {
+  claim result.size == all.size
+  claim every at in 0..all.size { identical(result[at].stroke, all[at]) }
+
+  // As many tubes of each kind light up as there's glass for.
+  claim every kind: Kind {
+    result.count(tube => tube.stroke.kind == kind and tube.is_lit)
+      == min(all.count(stroke => stroke.kind == kind), available.count(kind))
+  }
+
   List.filled_by(all.size, at => {
     kind = all[at].kind
     Tube {

@@ -1,5 +1,3 @@
-import ./tubes { Kind }
-
 fn picture(text: Str, available: Tubes) -> List<Text> {
   var frame = Frame.new((8, 6))
   paint_word(edit frame, Word(text), available)
@@ -9,6 +7,19 @@ fn picture(text: Str, available: Tubes) -> List<Text> {
 test "a tube that's there is thick, and one that's missing is thin" {
   expect picture("I", Tubes { long: 1 }) == ["⣤", "⣿", "⣿", "⣿", "⣿", "⣿"]
   expect picture("I", Tubes { short: 9 }) == ["⡄", "⡇", "⡇", "⡇", "⡇", "⠇"]
+}
+
+test "a tube has its gas's color only when it's there" {
+  (text, kind) = each(("I", Kind.long), ("Z", Kind.short), ("X", Kind.diagonal), ("C", Kind.curve))
+  is_there = each(true, false)
+  var frame = Frame.new((8, 6))
+  paint_word(edit frame, Word(text), if is_there { Word(text).tubes } else { Tubes {} })
+  colors = frame.runs().flat_map(row => {
+    row.filter(run => not run.text.is_blank()).map(run => run.style.color)
+  })
+
+  expect colors.has(palette.gas(kind).color()) == is_there
+  expect colors.has(palette.dead_glass.color()) == not is_there
 }
 
 test "the dark tubes are just the missing ones" (letters: List<word.Letter>, counts: [u8; 4]) {

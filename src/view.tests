@@ -1,19 +1,6 @@
-// A Session runs the view with no terminal.
 // With seed 1, the shop has TAILOR, SALON and BARBER, and the first theme is fruit and veg.
 import ./offer { best_offer }
-
-type Player { state: App, session: ui.Session }
-
-fn Player.new(seed: Int = 1, size: (Int, Int) = (80, 24)) -> Player {
-  Player { state: App { ..App(seed), shows_help: false }, session: ui.Session.new(size) }
-}
-
-// Returns the text on the screen after these keys.
-fn Player.press(edit self, keys: Str) -> Text {
-  @session.send_keys(keys, uses_alt: false)
-  edit state = @state
-  @session.render((edit provider) => with ui.View = edit provider { show(edit state) }).text()
-}
+import ./players { Player }
 
 test "a word runs short until enough signs are apart" {
   var player = Player()

@@ -1,0 +1,31 @@
+// Plays the game by its keys, for other tests. A Session runs the view with no terminal.
+import extra/term_ui as ui
+import extra/tui { Frame }
+import ./app { App }
+import ./neon
+import ./tubes { Tubes }
+import ./view
+import ./word { Word }
+
+pub data Player { state: App, session: ui.Session }
+
+pub fn Player.new(seed: Int = 1, size: (Int, Int) = (80, 24)) -> Player {
+  Player { state: App { ..App(seed), shows_help: false }, session: ui.Session.new(size) }
+}
+
+// Returns the text on the screen after these keys.
+pub fn Player.press(edit self, keys: Str) -> Text {
+  @session.send_keys(keys, uses_alt: false)
+  edit state = @state
+  @session.render((edit provider) => with ui.View = edit provider { view.show(edit state) }).text()
+}
+
+// The rows of the workshop's wall, on a screen of 80 by 24.
+pub fn wall_of(screen: Str) -> List<Text> { screen.lines()[3..10].map(row => "{row.trim_end()}") }
+
+// What that wall should show when there are just these tubes to light the word.
+pub fn wall_with(sign: Word, available: Tubes) -> List<Text> {
+  var frame = Frame.new((78, 7))
+  neon.paint_word(edit frame, sign, available)
+  frame.runs().map(row => " {row.map(run => run.text).join("")}").map(row => "{row.trim_end()}")
+}

@@ -1,0 +1,37 @@
+// With seed 1, the shop has TAILOR, SALON and BARBER.
+import ./players { Player, wall_of, wall_with }
+
+test "only the signs that are apart light the typed word" {
+  (keys, glass) = each(("", ""), ("1", "TAILOR"), ("2", "SALON"), ("12", "TAILORSALON"), ("11", ""))
+  var player = Player()
+  expect wall_of(player.press("onion{keys}")) == wall_with(Word("ONION"), Word(glass).tubes)
+}
+
+test "leftovers in the drawer light the next word" {
+  var player = Player()
+  drawer = Tubes { long: 2, short: 3, diagonal: 3, curve: 3 }
+  expect wall_of(player.press("12onion\r\rhopscotch")) == wall_with(Word("HOPSCOTCH"), drawer)
+}
+
+// The same signs as the wall would show them before anything is typed.
+fn wall_with_signs(texts: [Str], is_lit: Bool) -> Text {
+  var frame = Frame.new((78, 7))
+  neon.paint_strokes(
+    edit frame,
+    strokes.lay_out_row(texts.map(text => Word(text)), 156, 28),
+    is_lit,
+  )
+  frame.text()
+}
+
+fn idle_wall_after(keys: Str) -> Text {
+  var player = Player(), frame = Frame.new((78, 7))
+  _ = player.press(keys)
+  paint_wall(edit frame, player.state.typed, player.state.shop.stock)
+  frame.text()
+}
+
+test "until a word is typed, an old sign is lit only if it's apart" {
+  expect idle_wall_after("") == wall_with_signs(["TAILOR"], false)
+  expect idle_wall_after("23") == wall_with_signs(["SALON", "BARBER"], true)
+}
