@@ -1,0 +1,226 @@
+// Plays whole games by their keys beside a plain model of the shop, and reads every screen.
+import random { Rng }
+import ./catalog { built_in }
+import ./palette
+import ./players { Player, wall_of, wall_with }
+import ./vocabulary { Theme }
+
+// The model keeps a list with an item for each tube, and uses none of the game's arithmetic.
+data Model {
+  rack: List<Word>,
+  drawer: List<Kind> = [],
+  scrap: List<Kind> = [],
+  till: Int = 0,
+  served: List<Text> = [],
+}
+
+fn pieces(signs: [Word]) -> List<Kind> {
+  Kind.all.flat_map(kind => List.filled(signs.sum(sign => sign.tubes.count(kind)), kind))
+}
+
+fn without(pile: [Kind], taken: [Kind]) -> List<Kind> {
+  var left = copy pile
+  for tube in taken {
+    if left.find(tube) is some(at) { _ = left.remove(at) }
+  }
+
+  left
+}
+
+fn tally(pile: [Kind]) -> Tubes {
+  Tubes {
+    long: pile.count(tube => tube is :long),
+    short: pile.count(tube => tube is :short),
+    diagonal: pile.count(tube => tube is :diagonal),
+    curve: pile.count(tube => tube is :curve),
+  }
+}
+
+fn Model.bench(self, apart: [Int]) -> List<Kind> {
+  @drawer + pieces(apart.map(hook => @rack[hook]))
+}
+
+fn fitting(theme: Theme, bench: [Kind]) -> List<Word> {
+  have = tally(bench)
+  theme.words.filter(sign => Kind.all.all(kind => sign.tubes.count(kind) <= have.count(kind)))
+}
+
+fn pay(sign: Word, bench: [Kind], had_hint: Bool) -> Quote {
+  price = 10 * sign.text.size
+  if had_hint { return Quote { price } }
+
+  left = without(bench, pieces([sign]))
+  used_up = Kind.all.count(kind => bench.has(kind) and not left.has(kind))
+  Quote { price, tip: 10 * used_up, bonus: if left.is_empty() { 50 } else { 0 } }
+}
+
+fn in_dollars(paid: Quote) -> Text {
+  var text = "${paid.price}"
+  if paid.tip > 0 { text += " + ${paid.tip} tip" }
+  if paid.bonus > 0 { text += " + ${paid.bonus} anagram bonus" }
+  text
+}
+
+data Plan { apart: List<Int>, sign: Word }
+
+// Every way to fill the order.
+fn Model.plans(self, theme: Theme) -> List<Plan> {
+  var choices: List<List<Int>> = [[]]
+  for hook in 0..@rack.size { choices += choices.map(apart => apart + [hook]) }
+
+  choices.flat_map(apart => fitting(theme, @bench(apart)).map(sign => Plan { apart, sign }))
+}
+
+fn Model.worth(self, plan: Plan) -> Int { pay(plan.sign, @bench(plan.apart), false).total() }
+
+fn Model.after_sale(self, plan: Plan, filled: Order, had_hint: Bool) -> Model {
+  bench = @bench(plan.apart)
+  var drawer = List<Kind>(), scrap = copy @scrap, rack = List<Word>()
+  for tube in without(bench, pieces([plan.sign])) {
+    if drawer.count(kept => kept == tube) < 3 { drawer.push(tube) } else { scrap.push(tube) }
+  }
+
+  for hook, sign in @rack {
+    if not plan.apart.has(hook) { rack.push(sign) }
+  }
+
+  rack += filled.trade_ins
+  while rack.size > 4 { scrap += pieces([rack.remove(0)]) }
+
+  till = @till + pay(plan.sign, bench, had_hint).total()
+  Model { rack, drawer, scrap, till, served: @served + [filled.theme.name] }
+}
+
+// Whether a row of the screen, or of one of its panels, says just this, whatever its spacing.
+fn says(screen: Str, text: Str) -> Bool {
+  screen.replace("│", "\n").lines().any(row => row.words().list() == text.words().list())
+}
+
+fn Model.check_customer(self, waiting: Order) {
+  everything = @drawer + pieces(@rack)
+  in_reach = built_in.themes.filter(theme => not fitting(theme, everything).is_empty())
+  newcomers = in_reach.filter(theme => not @served.has(theme.name))
+  candidates = if newcomers.is_empty() { in_reach } else { newcomers }
+  expect candidates.any(theme => theme.name == waiting.theme.name)
+  expect (fitting(waiting.theme, everything).size >= 6)
+    == candidates.any(theme => fitting(theme, everything).size >= 6)
+  expect waiting.trade_ins.size == [1, 1, 2][@served.size % 3]
+}
+
+// The word may be any of the theme's, whether or not it fits.
+fn Model.check_workshop(self, screen: Str, plan: Plan, waiting: Order, had_hint: Bool) {
+  trade_ins = waiting.trade_ins.map(sign => sign.text).join(" and ")
+  expect says(screen, @heading()) and says(screen, "Trades in {trade_ins} once the job is done.")
+  for hook, sign in @rack {
+    counts = Kind.all.map(kind => "{sign.tubes.count(kind)}{palette.symbol(kind)}").join(" ")
+    status = if plan.apart.has(hook) { "apart →" } else { "whole" }
+    expect says(screen, "{hook + 1} {sign.text} {counts} {status}")
+  }
+
+  bench = @bench(plan.apart)
+  expect wall_of(screen) == wall_with(plan.sign, tally(bench))
+  squeezed = screen.words().list().join(" ")
+  for kind in Kind.all {
+    expect squeezed.contains(
+      "{kind.many} {plan.sign.tubes.count(kind)}/{tally(bench).count(kind)} "
+    )
+  }
+
+  expect says(screen, "{plan.sign.text}_ {@verdict(plan, waiting, had_hint)}")
+}
+
+fn Model.heading(self) -> Text {
+  "SECONDHAND NEON Sold {@served.size}/12 Scrap {@scrap.size} Till ${@till} of $850 rent"
+}
+
+fn Model.verdict(self, plan: Plan, waiting: Order, had_hint: Bool) -> Text {
+  bench = @bench(plan.apart)
+  missing = without(pieces([plan.sign]), bench)
+  if not missing.is_empty() { return "lacks {tally(missing).in_words()}." }
+
+  terms = "sells for {in_dollars(pay(plan.sign, bench, had_hint))}"
+  scrapped = @after_sale(plan, waiting, had_hint).scrap.size - @scrap.size
+  if scrapped == 0 { terms } else { "{terms}, and scraps {scrapped.with_noun("tube", "tubes")}" }
+}
+
+fn Model.check_receipt(self, screen: Str, plan: Plan, filled: Order, had_hint: Bool) {
+  after = @after_sale(plan, filled, had_hint)
+  sources = plan.apart.map(hook => @rack[hook].text).join(" + ")
+  expect says(screen, after.heading())
+  expect says(screen, "Paid {in_dollars(pay(plan.sign, @bench(plan.apart), had_hint))}")
+  expect says(screen, "Made from {if sources.is_empty() { "leftovers" } else { sources }}")
+  expect says(screen, "In drawer {tally(after.drawer).in_words()}")
+  expect says(screen, "Scrapped {tally(without(after.scrap, @scrap)).in_words()}")
+  expect says(screen, "Traded in {filled.trade_ins.map(sign => sign.text).join(" + ")}")
+}
+
+// A hoarder takes as few signs apart as will do, so the rack fills up.
+type Habit = greedy | hoarder | careless
+
+fn Model.choose(self, plans: [Plan], habit: Habit, edit rng: Rng) -> Plan {
+  chosen: Plan? = match habit {
+    :greedy => plans.max_by(plan => @worth(plan))
+    :hoarder => plans.min_by(plan => (plan.apart.size, plan.sign.tubes.total()))
+    :careless => rng.choice(plans)
+  }
+
+  chosen else panic("the player is stuck")
+}
+
+type Rarity = anagram | hinted_tip | only_leftovers | sign_pushed_off | refusal
+
+// Returns the rarer things that happened in the game.
+fn play(seed: Int, habit: Habit) -> Set<Rarity> {
+  var player = Player(seed), rng = random.new(seed), seen = Set<Rarity>()
+  var model = Model { rack: player.state.shop.stock.rack.map(sign => sign.word) }
+  var taken_in = pieces(model.rack).size, sold = 0
+  for _ in 0..12 {
+    waiting = copy player.state.shop.order else panic("the game ended early")
+    model.check_customer(waiting)
+    plans = model.plans(waiting.theme)
+    plan = model.choose(plans, habit, edit rng)
+    had_hint = rng.below(4) == 0
+    keys = (if had_hint { "?" } else { "" }) + plan.apart.map(hook => "{hook + 1}").join("")
+
+    // First try any word from the book, and press Enter on it if that should be refused.
+    guess = Plan { ..plan, sign: waiting.theme.words[rng.below(waiting.theme.words.size)] }
+    is_short = not plans.has(guess)
+    tried = player.press("{keys}{guess.sign.text}{if is_short { "\r" } else { "" }}")
+    model.check_workshop(tried, guess, waiting, had_hint)
+    model.check_workshop(player.press(" {plan.sign.text}"), plan, waiting, had_hint)
+
+    slip = player.press("\r")
+    model.check_receipt(slip, plan, waiting, had_hint)
+    after = model.after_sale(plan, waiting, had_hint)
+    paid = after.till - model.till
+    best = plans.map(each => model.worth(each)).max() else panic("there's a plan")
+    expect slip.contains(if paid == best { "Yours!" } else { ", for ${best} " })
+
+    taken_in += pieces(waiting.trade_ins).size
+    sold += pieces([plan.sign]).size
+    in_stock = after.drawer.size + pieces(after.rack).size
+    expect says(
+      slip,
+      "Ledger {taken_in} tubes taken in = {in_stock} in stock + {sold} sold + {after.scrap.size} scrap",
+    )
+
+    if slip.contains("anagram bonus") { seen.add(:anagram) }
+    if paid < model.worth(plan) { seen.add(:hinted_tip) }
+    if plan.apart.is_empty() { seen.add(:only_leftovers) }
+    if model.rack.size - plan.apart.size + waiting.trade_ins.size > 4 { seen.add(:sign_pushed_off) }
+    if is_short { seen.add(:refusal) }
+    model = after
+    _ = player.press("\r")
+  }
+
+  expect player.press("").contains("Your street")
+  seen
+}
+
+test "every screen of a game agrees with a plain model" (seed: Int, habit: Habit) {
+  _ = play(seed, habit)
+}
+
+test "the games that are checked against the model reach the rare cases" {
+  expect play(1, :greedy).union(play(1, :hoarder)) == Set.of(Rarity.all)
+}
