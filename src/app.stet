@@ -30,9 +30,9 @@ pub data App {
 
 pub fn App.new(seed: Int) -> App { App { seed, shop: Game(seed) } }
 
-// Whether quitting now would throw away any sales.
+// Whether quitting now would throw away any sales. A game goes on until its ending is shown.
 pub fn App.is_under_way(self) -> Bool {
-  @shop.order is not none and not @shop.stock.sold.is_empty()
+  (@shop.order is not none or @receipt is not none) and not @shop.stock.sold.is_empty()
 }
 
 fn App.retype(edit self, text: Str) {

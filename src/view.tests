@@ -78,8 +78,10 @@ test "the tubes fly for under two seconds, and then the screen is still" {
 }
 
 // Types the best offer for each order, or else the shortest word that all the signs can make.
-fn Player.finish(edit self, is_careful: Bool) -> Text {
-  for _ in 0..orders_per_game {
+// It stops at the last receipt.
+fn Player.serve_all(edit self, is_careful: Bool) {
+  for served in 0..orders_per_game {
+    if served > 0 { _ = @press("\r") }
     best = best_offer(@state.shop) else panic("the game ended early")
     for hook, sign in copy @state.shop.stock.rack {
       if best.taken_apart.has(sign.word) or not is_careful { _ = @press("{hook + 1}") }
@@ -88,10 +90,13 @@ fn Player.finish(edit self, is_careful: Bool) -> Text {
     waiting = @state.shop.order else panic("there's an offer")
     fitting = waiting.theme.words.filter(each => @state.shop.refusal(each) is none)
     shortest = fitting.min_by(each => each.text.size) else panic("nothing fits")
-    _ = @press("{if is_careful { best.sign.text } else { shortest.text }}\r\r")
+    _ = @press("{if is_careful { best.sign.text } else { shortest.text }}\r")
   }
+}
 
-  @press("")
+fn Player.finish(edit self, is_careful: Bool) -> Text {
+  @serve_all(is_careful)
+  @press("\r")
 }
 
 test "a careful player makes the rent, and N starts another game" {
@@ -121,6 +126,28 @@ test "Esc asks before it throws away a sale" {
   expect not player.session.has_quit() and player.state.typed.text == ""
   _ = player.press("\x1b{each("y", "Y")}")
   expect player.session.has_quit()
+}
+
+test "Esc asks on the last receipt too, since the ending is still to come" {
+  var player = Player()
+  player.serve_all(false)
+  expect player.press("\x1b").contains("Shut the shop?") and not player.session.has_quit()
+}
+
+test "Esc doesn't ask once the ending is shown" {
+  var player = Player()
+  _ = player.finish(false)
+  _ = player.press("\x1b")
+  expect player.session.has_quit()
+}
+
+test "no key reaches the shop through the help page or the quit dialog" {
+  var player = Player()
+  _ = player.press("12onion\r\r{each("\t", "\x1b")}")
+  before = copy player.state
+  _ = player.press("1?ace")
+  expect player.state.shop.stock == before.shop.stock and player.state.typed == before.typed
+  expect not player.state.shop.had_hint
 }
 
 test "a whole game can be played at any size" {
