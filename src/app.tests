@@ -173,7 +173,7 @@ type Rarity = anagram | hinted_tip | only_leftovers | sign_pushed_off | refusal
 fn play(seed: Int, habit: Habit) -> Set<Rarity> {
   var player = Player(seed), rng = random.new(seed), seen = Set<Rarity>()
   var model = Model { rack: player.state.shop.stock.rack.map(sign => sign.word) }
-  var taken_in = pieces(model.rack).size, sold = 0
+  var taken_in = pieces(model.rack).size, street = List<Word>()
   for _ in 0..12 {
     waiting = copy player.state.shop.order else panic("the game ended early")
     model.check_customer(waiting)
@@ -197,7 +197,8 @@ fn play(seed: Int, habit: Habit) -> Set<Rarity> {
     expect slip.contains(if paid == best { "Yours!" } else { ", for ${best} " })
 
     taken_in += pieces(waiting.trade_ins).size
-    sold += pieces([plan.sign]).size
+    street.push(plan.sign)
+    sold = pieces(street).size
     in_stock = after.drawer.size + pieces(after.rack).size
     expect says(
       slip,
@@ -213,11 +214,18 @@ fn play(seed: Int, habit: Habit) -> Set<Rarity> {
     _ = player.press("\r")
   }
 
-  expect player.press("").contains("Your street")
+  ending = player.press("")
+  expect ending.contains("The landlord has come") == (model.till < 850)
+  expect ending.contains("the lights stay on") == (850 <= model.till < 1000)
+  expect ending.contains("people cross town") == (1000 <= model.till < 1100)
+  expect ending.contains("afford new glass") == (model.till >= 1100)
+  for row in street.chunks(4) { expect says(ending, row.map(sign => sign.text).join(" ")) }
+
   seen
 }
 
 test "every screen of a game agrees with a plain model" (seed: Int, habit: Habit) {
+  set_time_limit(120s)
   _ = play(seed, habit)
 }
 

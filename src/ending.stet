@@ -23,8 +23,8 @@ fn rank_for(till: Int) -> Rank {
   if till < famous_takings { :open } else if till < legend_takings { :famous } else { :legend }
 }
 
-expect [849, 850, 999, 1000, 1100].map(till => rank_for(till))
-  == [:evicted, :open, :open, :famous, :legend]
+expect [849, 850, 999, 1000, 1099, 1100].map(till => rank_for(till))
+  == [:evicted, :open, :open, :famous, :famous, :legend]
 
 pub fn show(shop: Game, seed: Int) {
   rank = rank_for(shop.till)

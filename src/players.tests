@@ -16,8 +16,12 @@ pub fn Player.new(seed: Int = 1, size: (Int, Int) = (80, 24)) -> Player {
 // Returns the text on the screen after these keys.
 pub fn Player.press(edit self, keys: Str) -> Text {
   @session.send_keys(keys, uses_alt: false)
+  @frame().text()
+}
+
+pub fn Player.frame(edit self) -> Frame {
   edit state = @state
-  @session.render((edit provider) => with ui.View = edit provider { view.show(edit state) }).text()
+  @session.render((edit provider) => with ui.View = edit provider { view.show(edit state) })
 }
 
 // The rows of the workshop's wall, on a screen of 80 by 24.

@@ -104,6 +104,7 @@ test "a careful player makes the rent, and N starts another game" {
   expect player.finish(true).contains("Your street") and player.state.shop.till >= rent
   expect not player.press("\r").contains("landlord")
   expect player.press("n").contains("Sold 0/12") and player.state.seed == 2
+  expect player.state.shop.stock == Game(2).stock and player.state.shop.order == Game(2).order
 }
 
 test "a wasteful player is evicted, and R starts the same game again" {
@@ -117,6 +118,12 @@ test "Tab shows the letters, and leaves the word as it was" {
   var player = Player()
   expect player.press("oni\t").contains("B ┃((   C (     D ┃(")
   expect player.press("xyz1\r").contains("ONI_ lacks")
+}
+
+test "the help page gives the true prices" {
+  var player = Player()
+  screen = player.press("\t")
+  expect screen.contains(each("$10 for each letter", "$10 tip for each kind", "$50 more for"))
 }
 
 test "Esc asks before it throws away a sale" {

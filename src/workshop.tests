@@ -35,3 +35,12 @@ test "until a word is typed, an old sign is lit only if it's apart" {
   expect idle_wall_after("") == wall_with_signs(["TAILOR"], false)
   expect idle_wall_after("23") == wall_with_signs(["SALON", "BARBER"], true)
 }
+
+test "the bench's row lights only the tubes that the word uses" {
+  var player = Player()
+  _ = player.press("1i")
+  row = player.frame().runs().first_where(runs => runs.any(part => part.text.contains("long bars")))
+    else panic("the bench has a row for long bars")
+  expect row.any(part => part.text == "┃" and part.style.color == palette.gas(:long).color())
+  expect row.any(part => part.text == "┃┃┃" and part.style.color == muted.color)
+}
