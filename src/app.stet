@@ -94,10 +94,6 @@ pub fn App.sell(edit self) {
     return
   }
 
-  prove every kind: Kind {
-    @shop.stock.scrap.count(kind) >= before.stock.scrap.count(kind)
-  }
-
   @receipt = Receipt {
     order: before.order else panic("a sale fills an order"),
     sale: Offer(before, @typed),

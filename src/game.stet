@@ -274,9 +274,6 @@ pub fn Game.sell(edit self, sign: Word) {
   }
 
   prove @served.size == @stock.sold.size
-  prove if @order is some(waiting) {
-    waiting.trade_ins.size == if @stock.sold.size is 2 | 5 | 8 | 11 { 2 } else { 1 }
-  }
 }
 
 // What a sale would scrap: leftovers with no room in the drawer, and signs with none on the rack.

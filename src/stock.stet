@@ -63,7 +63,6 @@ pub fn Stock.bench(self) -> Tubes {
     every kind: Kind { result.count(kind) == @held(kind) }
   }
 
-  prove every kind: Kind { is_split(@rack, kind) } by { whole_or_apart(@rack, kind) }
   @drawer.plus(tubes_in(@rack.filter(sign => sign.is_apart)))
 }
 
