@@ -29,20 +29,44 @@ and $50 more if it leaves the bench bare. The drawer keeps three leftovers of ea
 rack keeps your four newest signs. The rest is scrap, so take apart only what you need.
 
 ## What's proved
-- Every tube that has come in is in the drawer, in an old sign, in a sold sign or recorded as scrap.
-- The only glass that a sale brings in is that customer's trade-ins.
-- A word sells exactly when it's in the waiting customer's book and the bench has all its tubes. The
-  bench never has a tube that the shop doesn't.
-- A refused word changes nothing in the shop, and a sale adds just its quote to the till.
-- The waiting customer's book always has a word that you can build by taking your old signs apart.
-  This rests on a check, made when the program is built, that each old sign can spell some word.
-- Building a sign scraps no leftover that the drawer has room for, and an old sign is only pushed
-  off the rack when that's full.
+The numbers are those of the rules in NOTES.md.
 
-The proofs cover calls that return, and don't rule out a panic.
+1. Every tube that has come in is in the drawer, in an old sign, in a sold sign or recorded as scrap.
+2. The shop opens with three whole signs and no other glass. After that, glass only comes in at a
+   sale, and is just that customer's trade-ins.
+3. A word sells exactly when it's in the waiting customer's book and the bench has all its tubes.
+   The bench is just the drawer and the signs that are apart.
+4. A refused word changes nothing in the shop, and stays as it was typed.
+5. The waiting customer's book always has a word that you can build by taking your old signs apart.
+   This rests on a check, made when the program is built, that there are at least three old signs
+   and that each can spell some word.
+6. After a sale, the drawer has the leftovers, up to three of each kind. The rack has the four newest
+   of the whole signs and the trade-ins, in order. The scrap grows by just the rest.
+7. A sale adds just its quote to the till, at the prices above, and scraps just what was worked out
+   beforehand. The receipt is given those same amounts. Of the strokes that the painter is handed, it
+   marks as many of each kind as lit as it's told there's glass for. Handing it the right word and the
+   bench, and putting any of this on the screen, is only tested.
+
+These are proved too:
+- A hint costs its own order's tip and bonus, whichever signs you then take apart, and no later one's.
+- There are twelve customers. Every third brings two signs, and the others bring one.
+- A customer only comes back if no new one can be served.
+- Given the tubes in reach, a customer with under six words is only chosen if nobody as new has more.
+  That a game counts its whole stock for this is only tested.
+
+The proofs cover calls that return, and don't rule out a panic. They stop short of the keys and the
+screen.
 
 ## What's only tested
-The keys and all that's drawn, including that the dark tubes are just the missing ones, that each
-letter is drawn with the tubes that it costs, and that the screen shows the true quote. So are the
-sizes of tips and bonuses, that every trade-in reaches the rack, the receipt's best sale, and seeds.
-That good play makes the rent is tested on twenty seeds, and isn't guaranteed for all.
+- **The keys and all that's drawn.** src/app.tests plays whole games by their keys at 80 by 24, beside
+  a plain model of the shop. It compares the lit tubes, the rack, the bench, the quote, the receipt
+  with its best sale, and the ending. Other tests cover the book, the help page and quitting. At other
+  sizes, tests only show that a game can be played through.
+- **The letters and the words.** Each letter is drawn with the tubes that it costs, every word can be
+  typed, no old sign is in a book, and no two themes have the same name.
+- **Seeds.** One repeats its game, and brings the same trade-ins however it's played.
+- **The rent.** That good play makes it is tested on twenty seeds, and isn't guaranteed for all.
+
+## What's checked as it runs
+A word has only capital letters, a sign that's taken apart is on the rack, and no count overflows.
+Wherever the compiler can't prove one of these, breaking it is a panic.
