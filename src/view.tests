@@ -46,6 +46,14 @@ test "a hint marks the words that fit, and costs the tip" {
   expect player.press(" f").contains("│ FIG fennel ")
 }
 
+test "a hint's marks are in sight, even if the book was scrolled" {
+  (before, after) = each(("1", "?"), ("?", "1"))
+  var player = Player()
+  _ = player.press(before)
+  expect player.press("\x1b[B".repeat(5)).contains("zucchini")
+  expect player.press(after).contains(" FIG ")
+}
+
 test "no key makes a hint free again" {
   var player = Player()
   detour = each("22", "11", "9", "x\x7f", " ", "x\x1b", "\r", "\t\t", "?")
