@@ -20,6 +20,8 @@
 - Each customer trades in one sign, and every third brings two. They're handed over after the sale.
 - A sale uses up every sign that's apart, even one whose tubes the word didn't need.
 - No old sign is in any book, so none can be sold again as it is.
+- After a hint, the words that fit come first in the book. The book goes back to its top whenever
+  its list changes, and otherwise keeps its place.
 - A customer only comes back if no new one can be served. Among those left, one with six or more
   words in reach comes first.
 - A seed fixes the opening signs and the trade-ins. The customers also depend on what's in stock.

@@ -14,9 +14,10 @@ pub fn show(shop: Game, theme: Theme, typed: Str, rows: Size) {
   listed = if matches.is_empty() { theme.words } else { matches }
   note = if shop.had_hint { ", and those in CAPITALS fit the bench" } else { "" }
   title = "Book of {theme.name}: {listed.size.with_noun("word", "words")}{note}"
+  page = entries(shop, listed)
   ui.panel(title, height: :fixed(rows), padding: (1, 0), border_style: border, () => {
-    // A new name starts the list from its top again.
-    ui.scroll("book {typed}", () => ui.styled_text(entries(shop, listed)))
+    // The list is named after what it says, so any change to that starts it from its top again.
+    ui.scroll(page.map(entry => entry.text).join(""), () => ui.styled_text(page))
   })
 }
 
