@@ -29,6 +29,11 @@ test "a word has up to nine letters, and other keys are ignored" {
   expect player.state.typed.text == "ABCDEFGH" and player.state.shop.stock.bench().total() == 0
 }
 
+test "Backspace works on a terminal that sends it as Ctrl-H" {
+  var player = Player()
+  expect player.press("12onionx\x08").contains("ONION_ sells")
+}
+
 test "the book narrows to what's typed, and scrolls to its end" {
   var player = Player()
   expect not player.press("").contains("zucchini")
