@@ -34,6 +34,23 @@ test "Backspace works on a terminal that sends it as Ctrl-H" {
   expect player.press("12onionx\x08").contains("ONION_ sells")
 }
 
+test "a key does the same however the terminal sends it" {
+  (usual, other) = each(
+    ("\x7f", "\x08"),
+    ("\r", "\r\n"),
+    ("\r", "\x1bOM"),
+    ("\x1b[A", "\x1bOA"),
+    ("\x1b[B", "\x1bOB"),
+  )
+
+  // A scrolled book, a word that sells, a receipt, the help page and the quit dialog.
+  before = each("\x1b[B", "12onion", "12onion\r", "on\t", "12onion\r\x1b")
+  var player = Player(), twin = Player()
+  _ = player.press(before)
+  _ = twin.press(before)
+  expect twin.press(other) == player.press(usual) and twin.state.typed == player.state.typed
+}
+
 test "the book narrows to what's typed, and scrolls to its end" {
   var player = Player()
   expect not player.press("").contains("zucchini")
