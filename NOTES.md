@@ -27,5 +27,6 @@
 - A seed fixes the opening signs and the trade-ins. The customers also depend on what's in stock.
 - Takings under $850 end in EVICTED. $850 earns OPEN, $1,000 FAMOUS and $1,100 LEGEND.
 - After the last order, N starts the next seed and R replays this one.
+- Ctrl-H is Backspace, since some terminals send it that way. Ctrl-U clears the word.
 - Nothing is saved. Esc asks first if a game has sales in it, until its ending is shown. Ctrl-C
   doesn't ask.

@@ -22,7 +22,7 @@ pub fn handle(edit state: App, event: Event) -> Bool {
     :key(:char(letter), :plain | :shift) if letter is 'a'..='z' | 'A'..='Z' =>
       state.type_letter(letter)
     :key(:char(digit), :plain) if digit is '1'..='9' => state.toggle_sign(Int(digit) - Int('1'))
-    :key(:backspace, _) => state.delete_letter()
+    :key(:backspace, _) | :key(:char('h'), :ctrl) => state.delete_letter()
     :key(:char(' '), :plain) | :key(:char('u'), :ctrl) => state.clear_word()
     :key(:char('?'), _) => state.shop.take_hint()
     :key(:escape, _) if not state.typed.text.is_empty() => state.clear_word()
