@@ -2,7 +2,7 @@
 import random { Rng }
 import ./catalog { built_in }
 import ./palette
-import ./players { Player, wall_of, wall_with }
+import ./players { Player, page_of, wall_of, wall_with }
 import ./vocabulary { Theme }
 
 // The model keeps a list with an item for each tube, and uses none of the game's arithmetic.
@@ -107,9 +107,20 @@ fn Model.check_customer(self, waiting: Order) {
   expect waiting.trade_ins.size == [1, 1, 2][@served.size % 3]
 }
 
+// Scrolls through the book, which has to list just the theme's words, and mark those that it
+// should.
+fn check_book(edit player: Player, theme: Theme, marked: [Word]) {
+  pages = page_of(player.press("")) + page_of(player.press("\x1b[B".repeat(4)))
+  listed = pages.replace("│", " ").replace("┃", " ").words().map(entry => "{entry}")
+  wanted =
+    theme.words.map(sign => if marked.has(sign) { sign.text } else { sign.text.lower_ascii() })
+  expect Set.of(listed) == Set.of(wanted)
+}
+
 // The word may be any of the theme's, whether or not it fits.
 fn Model.check_workshop(self, screen: Str, plan: Plan, waiting: Order, had_hint: Bool) {
   trade_ins = waiting.trade_ins.map(sign => sign.text).join(" and ")
+  expect says(screen, "{waiting.theme.customer}: “{waiting.theme.request}”")
   expect says(screen, @heading()) and says(screen, "Trades in {trade_ins} once the job is done.")
   for hook, sign in @rack {
     counts = Kind.all.map(kind => "{sign.tubes.count(kind)}{palette.symbol(kind)}").join(" ")
@@ -143,12 +154,32 @@ fn Model.verdict(self, plan: Plan, waiting: Order, had_hint: Bool) -> Text {
   if scrapped == 0 { terms } else { "{terms}, and scraps {scrapped.with_noun("tube", "tubes")}" }
 }
 
+fn Model.ledger(self, taken_in: Int, street: [Word]) -> Text {
+  "{taken_in} tubes taken in = {@drawer.size + pieces(@rack).size} in stock"
+    + " + {pieces(street).size} sold + {@scrap.size} scrap"
+}
+
+fn Model.sources(self, plan: Plan) -> Text {
+  if plan.apart.is_empty() { return "leftovers" }
+  plan.apart.map(hook => @rack[hook].text).join(" + ")
+}
+
+fn Model.check_best_sale(self, screen: Str, plans: [Plan], paid: Int) {
+  best = plans.map(plan => @worth(plan)).max() else panic("there's a plan")
+  if paid == best {
+    expect says(screen, "Best sale Yours! Nothing would have paid more.")
+  } else {
+    expect plans.filter(plan => @worth(plan) == best).any(plan => {
+      says(screen, "Best sale {plan.sign.text} from {@sources(plan)}, for ${best}")
+    })
+  }
+}
+
 fn Model.check_receipt(self, screen: Str, plan: Plan, filled: Order, had_hint: Bool) {
   after = @after_sale(plan, filled, had_hint)
-  sources = plan.apart.map(hook => @rack[hook].text).join(" + ")
   expect says(screen, after.heading())
   expect says(screen, "Paid {in_dollars(pay(plan.sign, @bench(plan.apart), had_hint))}")
-  expect says(screen, "Made from {if sources.is_empty() { "leftovers" } else { sources }}")
+  expect says(screen, "Made from {@sources(plan)}")
   expect says(screen, "In drawer {tally(after.drawer).in_words()}")
   expect says(screen, "Scrapped {tally(without(after.scrap, @scrap)).in_words()}")
   expect says(screen, "Traded in {filled.trade_ins.map(sign => sign.text).join(" + ")}")
@@ -180,12 +211,15 @@ fn play(seed: Int, habit: Habit) -> Set<Rarity> {
     plans = model.plans(waiting.theme)
     plan = model.choose(plans, habit, edit rng)
     had_hint = rng.below(4) == 0
-    keys = (if had_hint { "?" } else { "" }) + plan.apart.map(hook => "{hook + 1}").join("")
+    if had_hint { _ = player.press("?") }
+    _ = player.press(plan.apart.map(hook => "{hook + 1}").join(""))
+    marked: List<Word> = if had_hint { fitting(waiting.theme, model.bench(plan.apart)) } else { [] }
+    check_book(edit player, waiting.theme, marked)
 
     // First try any word from the book, and press Enter on it if that should be refused.
     guess = Plan { ..plan, sign: waiting.theme.words[rng.below(waiting.theme.words.size)] }
     is_short = not plans.has(guess)
-    tried = player.press("{keys}{guess.sign.text}{if is_short { "\r" } else { "" }}")
+    tried = player.press("{guess.sign.text}{if is_short { "\r" } else { "" }}")
     model.check_workshop(tried, guess, waiting, had_hint)
     model.check_workshop(player.press(" {plan.sign.text}"), plan, waiting, had_hint)
 
@@ -193,17 +227,11 @@ fn play(seed: Int, habit: Habit) -> Set<Rarity> {
     model.check_receipt(slip, plan, waiting, had_hint)
     after = model.after_sale(plan, waiting, had_hint)
     paid = after.till - model.till
-    best = plans.map(each => model.worth(each)).max() else panic("there's a plan")
-    expect slip.contains(if paid == best { "Yours!" } else { ", for ${best} " })
+    model.check_best_sale(slip, plans, paid)
 
     taken_in += pieces(waiting.trade_ins).size
     street.push(plan.sign)
-    sold = pieces(street).size
-    in_stock = after.drawer.size + pieces(after.rack).size
-    expect says(
-      slip,
-      "Ledger {taken_in} tubes taken in = {in_stock} in stock + {sold} sold + {after.scrap.size} scrap",
-    )
+    expect says(slip, "Ledger {after.ledger(taken_in, street)}")
 
     if slip.contains("anagram bonus") { seen.add(:anagram) }
     if paid < model.worth(plan) { seen.add(:hinted_tip) }
@@ -219,6 +247,7 @@ fn play(seed: Int, habit: Habit) -> Set<Rarity> {
   expect ending.contains("the lights stay on") == (850 <= model.till < 1000)
   expect ending.contains("people cross town") == (1000 <= model.till < 1100)
   expect ending.contains("afford new glass") == (model.till >= 1100)
+  expect ending.words().list().join(" ").contains("{model.ledger(taken_in, street)}. Seed {seed}.")
   for row in street.chunks(4) { expect says(ending, row.map(sign => sign.text).join(" ")) }
 
   seen

@@ -1,4 +1,4 @@
-import ./players { Player }
+import ./players { Player, page_of }
 
 test "a hint puts just the words that sell in capitals, and drops none" (
   seed: Int,
@@ -23,9 +23,6 @@ table Move    | keys: Str {
   letter      | "s"
   backspace   | "\x7f"
 }
-
-// The words in the book, on a screen of 80 by 24.
-fn page_of(screen: Str) -> Text { screen.lines()[18..22].join("\n") }
 
 test "scrolling never hides what a later key does to the book" (seed: Int, moves: [Move; 6]) {
   var still = Player(seed), scroller = Player(seed)

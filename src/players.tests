@@ -24,6 +24,9 @@ pub fn Player.frame(edit self) -> Frame {
   @session.render((edit provider) => with ui.View = edit provider { view.show(edit state) })
 }
 
+// The words in the book, on a screen of 80 by 24.
+pub fn page_of(screen: Str) -> Text { screen.lines()[18..22].join("\n") }
+
 // The rows of the workshop's wall, on a screen of 80 by 24.
 pub fn wall_of(screen: Str) -> List<Text> { screen.lines()[3..10].map(row => "{row.trim_end()}") }
 
