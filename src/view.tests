@@ -1,6 +1,9 @@
 // With seed 1, the shop has TAILOR, SALON and BARBER, and the first theme is fruit and veg.
 import ./offer { best_offer }
+import ./palette
 import ./players { Player }
+import ./tubes { Kind }
+import ./word { Word }
 
 test "a word runs short until enough signs are apart" {
   var player = Player()
@@ -27,6 +30,15 @@ test "a word has up to nine letters, and other keys are ignored" {
   var player = Player()
   _ = player.press("\x7f\raBé-409cdefghijkl\x7f")
   expect player.state.typed.text == "ABCDEFGH" and player.state.shop.stock.bench().total() == 0
+}
+
+test "Backspace takes back just the last letter" {
+  var player = Player()
+  _ = player.press("chocolate")
+  for left in reverse 0..9 {
+    _ = player.press("\x7f")
+    expect player.state.typed.text == "CHOCOLATE"[..left]
+  }
 }
 
 test "Backspace works on a terminal that sends it as Ctrl-H" {
@@ -150,6 +162,16 @@ test "Tab shows the letters, and leaves the word as it was" {
   expect player.press("xyz1\r").contains("ONI_ lacks")
 }
 
+test "the help page shows the tubes that each letter costs" {
+  var player = Player()
+  screen = player.press("\t")
+  for letter in "ABCDEFGHIJKLMNOPQRSTUVWXYZ".chars {
+    cost = Word("{letter}").tubes
+    symbols = Kind.all.map(kind => palette.symbol(kind).repeat(cost.count(kind))).join("")
+    expect screen.contains(" {letter} {symbols} ")
+  }
+}
+
 test "the help page gives the true prices" {
   var player = Player()
   screen = player.press("\t")
@@ -193,6 +215,30 @@ test "a whole game can be played at any size" {
   _ = player.press("\t")
   _ = player.finish(false)
   expect player.state.shop.order is none
+}
+
+fn is_braille(part: Char) -> Bool { 0x2800 <= Int(part) <= 0x28ff }
+
+// The words and numbers on a screen, without its borders and pictures.
+fn wording(screen: Str) -> Set<Text> {
+  parts = screen.replace("│", " ").replace("┃", " ").words().map(part => "{part}")
+  Set.of(parts.filter(part => part.bytes.any(byte => byte.is_letter() or byte.is_digit())))
+}
+
+fn expect_as_much(roomy: Str, standard: Str) {
+  expect not standard.contains("…") and not roomy.contains("…")
+  expect wording(roomy).has_all(wording(standard)) and roomy.chars.any(part => is_braille(part))
+}
+
+test "nothing is cut off at 80 by 24, and a larger screen shows as much" {
+  var standard = Player(), roomy = Player(1, each((81, 25), (80, 50), (132, 24), (200, 60)))
+  for keys in ["\t", "\t", "1?", "onion", "2", "\r"] {
+    expect_as_much(roomy.press(keys), standard.press(keys))
+  }
+
+  roomy.state = App { ..App(1), shows_help: false }
+  standard.state = roomy.state
+  expect_as_much(roomy.finish(false), standard.finish(false))
 }
 
 test "no keys lose a tube or leave the customer without a word" (seed: Int, choices: [u8; 30]) {
