@@ -51,8 +51,7 @@ These are proved too:
 - A hint costs its own order's tip and bonus, whichever signs you then take apart, and no later one's.
 - There are twelve customers. Every third brings two signs, and the others bring one.
 - A customer only comes back if no new one can be served.
-- Given the tubes in reach, a customer with under six words is only chosen if nobody as new has more.
-  That a game counts its whole stock for this is only tested.
+- A customer with under six words in reach of your whole stock only comes if nobody as new has more.
 
 The proofs cover calls that return, and don't rule out a panic. They stop short of the keys and the
 screen.

@@ -63,12 +63,23 @@ pub fn App.toggle_sign(edit self, hook: Size) {
   @was_refused = false
 }
 
+spec fn after_sale(shop: Game, sign: Word) -> Game {
+  var after = copy shop
+  after.sell(sign) catch _ {}
+  after
+}
+
 pub fn App.sell(edit self) {
   spec was = old @shop
   spec sign = old @typed
 
   // A word that's refused costs nothing, and is still there to be mended.
   claim if not was.accepts(sign) { identical(self, App { ..old self, was_refused: true }) }
+
+  // A sale does to the shop just what the game's rules say, so all that they claim holds here too.
+  claim if was.accepts(sign) {
+    identical(@shop, after_sale(was, sign)) and @typed.text == ""
+  }
 
   // The receipt has the sale that was made, with what it paid and what it scrapped.
   claim if was.accepts(sign) { @receipt is not none }

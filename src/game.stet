@@ -38,6 +38,8 @@ pub type Game {
   claim if @order is some(waiting) and @served.has(waiting.theme.name) {
     has_no_newcomer(built_in, @stock, @served)
   }
+  // One with under six words in reach only comes if nobody who's as new has more.
+  claim if @order is some(waiting) { has_fair_choice(built_in, @stock, @served, waiting.theme) }
   claim if @order is some(waiting) { built_in.themes.has(waiting.theme) }
   // Only a sale moves glass or money, changes the customer or lifts the cost of a hint.
   claim every method except [sell] {
@@ -57,6 +59,18 @@ spec fn can_serve(shop: Stock, theme: Theme) -> Bool {
 
 spec fn has_no_newcomer(words: Vocabulary, shop: Stock, served: [Text]) -> Bool {
   every theme in words.themes { served.has(theme.name) or not can_serve(shop, theme) }
+}
+
+spec fn has_fair_choice(words: Vocabulary, shop: Stock, served: [Text], theme: Theme) -> Bool {
+  every other in words.themes {
+    if served.has(other.name) == served.has(theme.name) {
+      choices(shop, theme) >= min(choices(shop, other), 6)
+    }
+  }
+}
+
+spec fn choices(shop: Stock, theme: Theme) -> Int {
+  theme.words.count(each => holds(shop, each.tubes))
 }
 
 spec fn are_old_signs(words: Vocabulary, signs: [Word]) -> Bool {
@@ -109,6 +123,7 @@ fn next_order(words: Vocabulary, shop: Stock, served: [Text], edit rng: Rng) -> 
   proved require any sign in words.old_signs { holds(shop, sign.tubes) }
   claim can_serve(shop, result.theme) and words.themes.has(result.theme)
   claim if served.has(result.theme.name) { has_no_newcomer(words, shop, served) }
+  claim has_fair_choice(words, shop, served, result.theme)
   claim are_old_signs(words, result.trade_ins)
   claim result.trade_ins.size == trade_in_count(served.size + 1)
 
