@@ -1,5 +1,5 @@
 // The state of the interface, and what the player can do to it.
-import ./game { Game }
+import ./game { Game, rack_after_sale }
 import ./offer { Offer, best_offer }
 import ./order { Order }
 import ./quote { Quote }
@@ -37,6 +37,7 @@ pub fn App.is_under_way(self) -> Bool {
 
 fn App.retype(edit self, text: Str) {
   claim identical(self, App { ..old self, typed: @typed, was_refused: false })
+  claim @typed.text == text
 
   @typed = Word(text)
   @was_refused = false
@@ -63,12 +64,6 @@ pub fn App.toggle_sign(edit self, hook: Size) {
   @was_refused = false
 }
 
-spec fn after_sale(shop: Game, sign: Word) -> Game {
-  var after = copy shop
-  after.sell(sign) catch _ {}
-  after
-}
-
 pub fn App.sell(edit self) {
   spec was = old @shop
   spec sign = old @typed
@@ -76,9 +71,16 @@ pub fn App.sell(edit self) {
   // A word that's refused costs nothing, and is still there to be mended.
   claim if not was.accepts(sign) { identical(self, App { ..old self, was_refused: true }) }
 
-  // A sale does to the shop just what the game's rules say, so all that they claim holds here too.
+  // The next order starts with no word and no hint, and with the stock that the sale left.
+  claim if was.accepts(sign) { @typed.text == "" and not @shop.had_hint }
+  claim if was.accepts(sign) and was.order is some(filled) {
+    @shop.stock.rack == rack_after_sale(was.stock, filled.trade_ins)
+  }
+
   claim if was.accepts(sign) {
-    identical(@shop, after_sale(was, sign)) and @typed.text == ""
+    every kind: Kind {
+      @shop.stock.drawer.count(kind) == min(was.stock.loose(kind) - sign.tubes.count(kind), 3)
+    }
   }
 
   // The receipt has the sale that was made, with what it paid and what it scrapped.

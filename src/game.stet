@@ -104,6 +104,10 @@ spec fn to_hang(rack: [OldSign], trade_ins: [Word]) -> [OldSign] {
 // Claims give the shop's room in numbers, so that they don't follow a slip in the code's constants.
 spec fn newest_four(signs: [OldSign]) -> [OldSign] { signs[max(signs.size - 4, 0)..] }
 
+pub spec fn rack_after_sale(shop: Stock, trade_ins: [Word]) -> [OldSign] {
+  newest_four(to_hang(shop.whole_signs(), trade_ins))
+}
+
 spec fn tubes_pushed_off(signs: [OldSign], kind: Kind) -> Int {
   signs[..max(signs.size - 4, 0)].sum(sign => sign.word.tubes.count(kind))
 }
@@ -264,7 +268,7 @@ pub fn Game.sell(edit self, sign: Word) {
   }
 
   claim if succeeds and old @order is some(waiting) {
-    @stock.rack == newest_four(to_hang((old @stock).whole_signs(), waiting.trade_ins))
+    @stock.rack == rack_after_sale(old @stock, waiting.trade_ins)
   }
 
   claim if succeeds and old @order is some(waiting) {
