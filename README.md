@@ -38,8 +38,8 @@ The numbers are those of the rules in NOTES.md.
    The bench is just the drawer and the signs that are apart.
 4. A refused word changes nothing in the shop, and stays as it was typed.
 5. The waiting customer's book always has a word that you can build by taking your old signs apart.
-   This rests on a check, made when the program is built, that there are at least three old signs
-   and that each can spell some word.
+   This rests on checks, made when the program is built, that there are at least three old signs,
+   that each can spell some word, and that no word is too long to type.
 6. After a sale, the drawer has the leftovers, up to three of each kind. The rack has the four newest
    of the whole signs and the trade-ins, in order. The scrap grows by just the rest.
 7. A sale adds just its quote to the till, at the prices above, and scraps just what was worked out
@@ -52,9 +52,12 @@ These are proved too:
 - There are twelve customers. Every third brings two signs, and the others bring one.
 - A customer only comes back if no new one can be served.
 - A customer with under six words in reach of your whole stock only comes if nobody as new has more.
+- The till never goes below $0, or above $180 for each sign sold.
+- Selling a word or refusing it never panics, short of a count of 2^56 tubes. That doesn't cover
+  working out the receipt's best sale.
 
-The proofs cover calls that return, and don't rule out a panic. They stop short of the keys and the
-screen.
+The other proofs cover calls that return, and don't rule out a panic. All of them stop short of the
+keys and the screen.
 
 ## What's only tested
 - **The keys and all that's drawn.** src/app.tests plays whole games by their keys at 80 by 24, beside

@@ -34,6 +34,8 @@ pub type Game {
   }
   claim (@order is none) == (@stock.sold.size >= 12)
   claim @served.size == @stock.sold.size
+  // No sale costs money, or pays more than nine letters, four tips and the bonus.
+  claim 0 <= @till <= 180 * @stock.sold.size
   // A customer only comes back if no new one can be served.
   claim if @order is some(waiting) and @served.has(waiting.theme.name) {
     has_no_newcomer(built_in, @stock, @served)
@@ -242,6 +244,8 @@ pub fn Game.refusal(self, sign: Word) -> Refusal? {
 
 // Fills the order, takes its trade-ins and calls the next customer.
 pub fn Game.sell(edit self, sign: Word) {
+  // Nothing but a count of 2^56 tubes could make a sale panic.
+  claim never panics except [Tubes.plus]
   claim succeeds == (old self).accepts(sign)
   claim if fails { identical(self, old self) }
   claim if succeeds { @stock.sold == old @stock.sold + [sign] }

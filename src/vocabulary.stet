@@ -1,8 +1,10 @@
 // The shape of a vocabulary. The words themselves are in catalog.stet.
 import ./tubes { Tubes }
-import ./word { Word }
+import ./word { Word, max_letters }
 
+// Each of a theme's words is short enough to be typed.
 pub data Theme { name: Text, customer: Text, request: Text, words: List<Word> }
+  where words.all(each => each.text.size <= max_letters)
 
 pub fn Theme.has(self, text: Str) -> Bool { @words.any(each => each.text == text) }
 
