@@ -45,7 +45,7 @@ pub fn show() {
 
 fn earning(dollars: Int, reason: Str) { line([run("  ${dollars} ", money), run(reason)]) }
 
-fn chart_entry(letter: u8) -> List<Run> {
+fn chart_entry(letter: word.Letter) -> List<Run> {
   needed = word.recipe(letter)
   symbols = Kind.all.map(kind => {
     run(palette.symbol(kind).repeat(needed.count(kind)), palette.tube_style(kind))

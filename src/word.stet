@@ -6,7 +6,7 @@ pub const max_letters = 9
 
 pub type Letter = u8 where 'A' <= it <= 'Z'
 
-pub table recipe(letter: u8) -> Tubes {
+pub table recipe(letter: Letter) -> Tubes {
   'A' or 'Y' => Tubes { short: 1, diagonal: 2 }
   'B'        => Tubes { long: 1, curve: 2 }
   'C'        => Tubes { curve: 1 }
@@ -27,13 +27,13 @@ pub table recipe(letter: u8) -> Tubes {
   'V' or 'X' => Tubes { diagonal: 2 }
   'W'        => Tubes { diagonal: 4 }
   'Z'        => Tubes { short: 2, diagonal: 1 }
-  else       => Tubes {}
 }
 
 // No letter is free.
 claim every letter: Letter { recipe(letter).total() > 0 }
 
 pub type Word { pub readonly text: Text, pub readonly tubes: Tubes }
+  claim @text.bytes.all(letter => letter is 'A'..='Z')
   // A word takes just the tubes of its letters.
   claim every kind: Kind {
     @tubes.count(kind) == @text.bytes.sum(letter => recipe(letter).count(kind))
