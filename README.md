@@ -54,20 +54,22 @@ These are proved too:
 - A customer with under six words in reach of your whole stock only comes if nobody as new has more.
 - The till never goes below $0, or above $180 for each sign sold.
 - Selling a word or refusing it never panics, short of a count of 2^56 tubes. That doesn't cover
-  working out the receipt's best sale.
+  making the receipt.
 
 The other proofs cover calls that return, and don't rule out a panic. All of them stop short of the
 keys and the screen.
 
 ## What's only tested
 - **The keys and all that's drawn.** src/app.tests plays whole games by their keys at 80 by 24, beside
-  a plain model of the shop. It compares the lit tubes, the rack, the bench, the quote, the receipt
-  with its best sale, and the ending. Other tests cover the book, the help page and quitting. At other
-  sizes, tests only show that a game can be played through.
-- **The letters and the words.** Each letter is drawn with the tubes that it costs, every word can be
-  typed, no old sign is in a book, and no two themes have the same name.
+  a plain model of the shop. It compares the customer, the book and its marks, the lit tubes, the rack,
+  the bench, the quote, the receipt with its best sale, and the ending. Other tests cover scrolling,
+  the help page, quitting, and the forms in which terminals send a key. On one seed, a larger screen
+  is checked to show the same text. On a smaller one, tests only show that a game can be played through.
+- **The letters and the words.** Each letter is drawn with the tubes that it costs, no old sign is in
+  a book, and no two themes have the same name.
 - **Seeds.** One repeats its game, and brings the same trade-ins however it's played.
-- **The rent.** That good play makes it is tested on twenty seeds, and isn't guaranteed for all.
+- **The rent.** That taking the best sale each time makes it is tested on 22 seeds, and isn't
+  guaranteed for all. Two of them paid the least, just $850, in a run of seeds 0 to 999,999.
 
 ## What's checked as it runs
 A word has only capital letters, a sign that's taken apart is on the rack, and no count overflows.

@@ -198,7 +198,7 @@ fn Model.choose(self, plans: [Plan], habit: Habit, edit rng: Rng) -> Plan {
   chosen else panic("the player is stuck")
 }
 
-type Rarity = anagram | hinted_tip | only_leftovers | sign_pushed_off | refusal
+type Rarity = anagram | hinted_tip | only_leftovers | sign_pushed_off | refusal | comeback
 
 // Returns the rarer things that happened in the game.
 fn play(seed: Int, habit: Habit) -> Set<Rarity> {
@@ -237,6 +237,7 @@ fn play(seed: Int, habit: Habit) -> Set<Rarity> {
     if paid < model.worth(plan) { seen.add(:hinted_tip) }
     if plan.apart.is_empty() { seen.add(:only_leftovers) }
     if model.rack.size - plan.apart.size + waiting.trade_ins.size > 4 { seen.add(:sign_pushed_off) }
+    if model.served.has(waiting.theme.name) { seen.add(:comeback) }
     if is_short { seen.add(:refusal) }
     model = after
     _ = player.press("\r")
@@ -259,5 +260,5 @@ test "every screen of a game agrees with a plain model" (seed: Int, habit: Habit
 }
 
 test "the games that are checked against the model reach the rare cases" {
-  expect play(1, :greedy).union(play(1, :hoarder)) == Set.of(Rarity.all)
+  expect play(1, :greedy).union(play(1, :hoarder)).union(play(417, :greedy)) == Set.of(Rarity.all)
 }

@@ -13,7 +13,8 @@ fn sell(edit shop: Game, offer: Offer) {
 }
 
 test "each best offer sells for what it says, and together they make the rent" {
-  var shop = Game(each(0..20))
+  // Of the million seeds that the program chooses from, the last two pay the least: just the rent.
+  var shop = Game(each(List.filled_by(20, seed => seed) + [335953, 701814]))
   while best_offer(shop) is some(offer) {
     expected = shop.till + offer.pay
     sell(edit shop, offer)
