@@ -5,6 +5,9 @@
   taking one apart is free, and can be undone until the sale.
 - The spec doesn't say what becomes scrap, or how a game ends. Here the shop has limited room, and
   a game is twelve orders to make the rent.
+- Should a terminal under 80 by 24 be refused? Here the game goes on, and cuts off what doesn't fit.
+  At 60 columns, that's part of the chart of letters and the words "apart" and "whole". At 40, it's
+  the till too. At 12 rows there's no sign and no book. The alternative is to ask for a larger window.
 
 ## Rules that must always hold
 1. No tube vanishes or comes from nowhere: each is in stock, in a sign or recorded as scrap.
