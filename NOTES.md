@@ -1,34 +1,46 @@
 # Notes
 
 ## Open questions
-- Does "a word you can currently build" count old signs that are still whole? Here it does, since
-  taking one apart is free, and can be undone until the sale.
-- The spec doesn't say what becomes scrap, or how a game ends. Here the shop has limited room, and
-  a game is twelve orders to make the rent.
-- Should a terminal under 80 by 24 be refused? Here the game goes on, and cuts off what doesn't fit.
-  At 60 columns, that's part of the chart of letters and the words "apart" and "whole". At 40, it's
-  the till too. At 12 rows there's no sign and no book. The alternative is to ask for a larger window.
+- Which are "the lowest hook numbers", 1 and 4 or 2 and 3? Here a clue compares the lowest hook
+  first, and then the next, so 1 and 4 win.
 
 ## Rules that must always hold
 1. No tube vanishes or comes from nowhere: each is in stock, in a sign or recorded as scrap.
-2. I never get new glass. After opening day, tubes only arrive in customers' trade-ins.
-3. My word is accepted exactly when it's on the customer's theme and all its tubes are on the bench.
+2. I never get new glass. After opening day, tubes only arrive in a buyer's trade-ins.
+3. My word is accepted exactly when it's on the chosen customer's theme and all its tubes are on the
+   bench.
 4. A word that's refused costs me nothing.
-5. I'm never stuck: each customer's theme has a word that I can build from what I have now.
-6. My leftovers and the trade-ins are there for the next order. Only what has no room is scrapped.
+5. I'm never stuck: until the twelfth sale someone is always waiting, nobody waits twice over, and
+   everyone waiting has a word that I can build now, counting the signs that are still whole.
+6. My leftovers and the buyer's trade-ins are there for the next order. Only what has no room is
+   scrapped.
 7. The screen doesn't lie: a tube lights up exactly when I have it, and I'm paid what was quoted.
+8. A star never lies and is never missing: with no hint, following its clue can earn the anagram
+   bonus, and nobody without one can pay it.
+9. Choosing a customer, an arrival or a walk-out never moves a tube or a dollar.
 
 ## Other rules
 - The shop opens with three old signs and an empty drawer.
-- Each customer trades in one sign, and every third brings two. They're handed over after the sale.
+- Up to three customers wait, in order of arrival. Choosing one is free, and keeps the typed word and
+  the signs that are apart. Each order starts with the leftmost chosen.
+- A clue is for the longest anagram, then the fewest signs, then the lowest hook numbers. Taking signs
+  apart or taking a hint changes no star or clue.
+- After a sale, anyone with no word in reach walks out with their trade-ins, and still counts as new.
+  Then the empty places fill. After the twelfth sale, nobody walks out or arrives.
+- Arrivals come one at a time, from those who aren't waiting and have a word in reach. Someone already
+  served only comes if the counter would otherwise be empty. More words in reach come first, counting
+  up to six, and then a star. The seed settles ties.
+- A seed fixes the opening signs, and what its nth arrival brings: two signs for every third, and
+  otherwise one. So someone who walks out and arrives again brings the trade-ins of their new turn.
 - A sale uses up every sign that's apart, even one whose tubes the word didn't need.
 - No old sign is in any book, so none can be sold again as it is.
+- A hint lasts until the next sale, and costs its tip and bonus, whoever buys.
 - After a hint, the words that fit come first in the book. The book goes back to its top whenever
   its list changes, and otherwise keeps its place.
-- A customer only comes back if no new one can be served. Among those left, one with six or more
-  words in reach comes first.
-- A seed fixes the opening signs and the trade-ins. The customers also depend on what's in stock.
-- Takings under $850 end in EVICTED. $850 earns OPEN, $1,000 FAMOUS and $1,100 LEGEND.
+- The receipt's best sale covers everyone who was waiting, and names the customer. If the sale that
+  was made paid as much, it says "Yours!" instead. Among equals, it takes the one that takes the fewest
+  tubes apart, and then the leftmost customer.
+- Takings under $1,000 end in EVICTED. $1,000 earns OPEN, $1,250 FAMOUS and $1,400 LEGEND.
 - After the last order, N starts the next seed and R replays this one.
 - Ctrl-H is Backspace, since some terminals send it that way. Ctrl-U clears the word.
 - Nothing is saved. Esc asks first if a game has sales in it, until its ending is shown. Ctrl-C
