@@ -260,5 +260,5 @@ test "every screen of a game agrees with a plain model" (seed: Int, habit: Habit
 }
 
 test "the games that are checked against the model reach the rare cases" {
-  expect play(1, :greedy).union(play(1, :hoarder)).union(play(417, :greedy)) == Set.of(Rarity.all)
+  expect play(1, :greedy).union(play(1, :hoarder)).union(play(1014, :greedy)) == Set.of(Rarity.all)
 }

@@ -133,7 +133,7 @@ fn next_order(words: Vocabulary, shop: Stock, served: [Text], edit rng: Rng) -> 
   claim are_old_signs(words, result.trade_ins)
   claim result.trade_ins.size == trade_in_count(served.size + 1)
 
-  theme = choose_theme(words.themes, shop.on_hand(), served, edit rng)
+  theme = choose_theme(words.themes, shop, served, edit rng)
   Order { theme, trade_ins: rng.sample(words.old_signs, trade_in_count(served.size + 1)) }
 }
 

@@ -1,5 +1,7 @@
 // Who comes in next.
 import random { Rng }
+import ./anagram { has_star }
+import ./stock { Stock }
 import ./tubes { Tubes }
 import ./vocabulary { Theme, Vocabulary }
 import ./word { Word }
@@ -10,23 +12,23 @@ const fair_choice = 6
 // The trade-ins are handed over when the order is filled.
 pub data Order { theme: Theme, trade_ins: List<Word> }
 
-// Picks a theme that has a word within reach. It prefers one that hasn't been `served`, and then
-// one with a choice of words.
-pub fn choose_theme(themes: [Theme], available: Tubes, served: [Text], edit rng: Rng) -> Theme {
-  proved require themes.any(theme => theme.is_within_reach(available))
-  claim result.is_within_reach(available) and themes.has(result)
+// Picks a theme that has a word within reach. It prefers one that hasn't been `served`, then one
+// with a choice of words, and then one with a star.
+pub fn choose_theme(themes: [Theme], shop: Stock, served: [Text], edit rng: Rng) -> Theme {
+  proved require themes.any(theme => theme.is_within_reach(shop.on_hand()))
+  claim result.is_within_reach(shop.on_hand()) and themes.has(result)
 
   // A customer only comes back if no new one can be served.
   claim if served.has(result.name) {
     every other in themes {
-      served.has(other.name) or not other.is_within_reach(available)
+      served.has(other.name) or not other.is_within_reach(shop.on_hand())
     }
   }
 
   // One with under six words in reach only comes if nobody who's as new has more.
   claim every other in themes {
-    if other.is_within_reach(available) and served.has(other.name) == served.has(result.name) {
-      words_in_reach(result, available) >= min(words_in_reach(other, available), 6)
+    if other.is_within_reach(shop.on_hand()) and served.has(other.name) == served.has(result.name) {
+      words_in_reach(result, shop.on_hand()) >= min(words_in_reach(other, shop.on_hand()), 6)
     }
   }
 
@@ -34,13 +36,14 @@ pub fn choose_theme(themes: [Theme], available: Tubes, served: [Text], edit rng:
   // brings the same trade-ins.
   var shuffled = copy themes
   rng.shuffle(edit shuffled)
+  available = shop.on_hand()
   candidates = shuffled.filter(theme => theme.is_within_reach(available))
 
   // So the panic below can't happen.
   prove candidates.size > 0
   candidates.max_by(theme => {
     choices = theme.words.count(each => available.covers(each.tubes))
-    (not served.has(theme.name), min(choices, fair_choice))
+    (not served.has(theme.name), min(choices, fair_choice), has_star(shop, theme))
   }) else panic("some theme is within reach")
 }
 

@@ -8,9 +8,15 @@ const themes = [
   theme_of("wide", ["OK", "DISK", "ION"]),
 ]
 
+fn shop_with(sign: Str) -> Stock {
+  var shop = Stock()
+  shop.take_in(Word(sign))
+  shop
+}
+
 fn chosen(served: [Text], seed: u8) -> Text {
   var rng = random.new(seed)
-  choose_theme(themes, Word("MOP").tubes, served, edit rng).name
+  choose_theme(themes, shop_with("MOP"), served, edit rng).name
 }
 
 test "a new customer with a choice of words comes first" (seed: u8) {
@@ -26,8 +32,16 @@ test "six words in reach come before five, and seven are no better than six" {
   rivals = [theme_of("five", words[..5]), theme_of("six", words[..6]), theme_of("seven", words)]
   var rng = random.new(1), names = Set<Text>()
   for _ in 0..50 {
-    names.add(choose_theme(rivals, Word("MOP").tubes, [], edit rng).name)
+    names.add(choose_theme(rivals, shop_with("MOP"), [], edit rng).name)
   }
 
   expect names.keys().sorted() == ["seven", "six"]
+}
+
+test "a star settles a tie, but doesn't make up for a word" (seed: u8) {
+  words: List<Str> = ["I", "IS", "IN", "ON", "OK", "OR", "ION"]
+  (plain, starred, winner) = each((2, 1, "star"), (7, 5, "star"), (3, 1, "plain"), (6, 4, "plain"))
+  rivals = [theme_of("plain", words[..plain]), theme_of("star", words[..starred] + ["DISK"])]
+  var rng = random.new(seed)
+  expect choose_theme(rivals, shop_with("MOP"), [], edit rng).name == winner
 }

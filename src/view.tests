@@ -1,4 +1,4 @@
-// With seed 1, the shop has TAILOR, SALON and BARBER, and the first theme is fruit and veg.
+// With seed 1, the shop has TAILOR, SALON and BARBER, and the first theme is games.
 import ./offer { best_offer }
 import ./palette
 import ./players { Player }
@@ -7,22 +7,22 @@ import ./word { Word }
 
 test "a word runs short until enough signs are apart" {
   var player = Player()
-  expect player.press("1onion").contains("ONION_ lacks 1 long bar, 1 curve.")
-  expect player.press("\r").contains("long bars   5/4  ┃┃┃┃×")
-  expect player.press("2").contains("ONION_ sells for $50, and scraps 3 tubes")
+  expect player.press("1bingo").contains("BINGO_ lacks 2 curves.")
+  expect player.press("\r").contains("curves      5/3  (((××")
+  expect player.press("2").contains("BINGO_ sells for $50, and scraps 3 tubes")
   expect player.press("2").contains("lacks") and player.state.shop.till == 0
 }
 
 test "a sale pays and scraps what was quoted" {
   var player = Player()
-  screen = player.press("12onion\r")
+  screen = player.press("12bingo\r")
   expect screen.contains("Sold 1/12   Scrap 3   Till $50")
 }
 
 test "only a whole word from the customer's theme sells" {
   var player = Player()
-  expect player.press("123oni").contains("ONI_ Keep typing.")
-  expect player.press("\r").contains("ONI_ isn't in the book for fruit and veg.")
+  expect player.press("123bin").contains("BIN_ Keep typing.")
+  expect player.press("\r").contains("BIN_ isn't in the book for games.")
   expect player.press(" owl\r").contains("OWL_ isn't in the book") and player.state.shop.till == 0
 }
 
@@ -43,7 +43,7 @@ test "Backspace takes back just the last letter" {
 
 test "Backspace works on a terminal that sends it as Ctrl-H" {
   var player = Player()
-  expect player.press("12onionx\x08").contains("ONION_ sells")
+  expect player.press("12bingox\x08").contains("BINGO_ sells")
 }
 
 test "a key does the same however the terminal sends it" {
@@ -56,7 +56,7 @@ test "a key does the same however the terminal sends it" {
   )
 
   // A scrolled book, a word that sells, a receipt, the help page and the quit dialog.
-  before = each("\x1b[B", "12onion", "12onion\r", "on\t", "12onion\r\x1b")
+  before = each("\x1b[B", "12bingo", "12bingo\r", "bi\t", "12bingo\r\x1b")
   var player = Player(), twin = Player()
   _ = player.press(before)
   _ = twin.press(before)
@@ -65,42 +65,42 @@ test "a key does the same however the terminal sends it" {
 
 test "the book narrows to what's typed, and scrolls to its end" {
   var player = Player()
-  expect not player.press("").contains("zucchini")
-  expect player.press("\x1b[B".repeat(5)).contains("zucchini")
-  expect player.press("pea").contains("│ pea peach pear  ")
-  expect player.press("x").contains("│ apple apricot")
-  expect player.press("\x1b[B".repeat(5)).contains("zucchini")
+  expect not player.press("").contains("yoyo")
+  expect player.press("\x1b[B".repeat(5)).contains("yoyo")
+  expect player.press("po").contains("│ poker polo pool  ")
+  expect player.press("x").contains("│ ace archery")
+  expect player.press("\x1b[B".repeat(5)).contains("yoyo")
 }
 
 test "a hint marks the words that fit, and costs the tip" {
   var player = Player()
-  expect player.press("1fig").contains("sells for $30 + $10 tip")
+  expect player.press("1tag").contains("sells for $30 + $10 tip")
   screen = player.press("?")
   expect screen.contains("sells for $30") and not screen.contains("$10 tip")
-  expect player.press(" f").contains("│ FIG fennel ")
+  expect player.press(" t").contains("│ TAG team ")
 }
 
 test "a hint's marks are in sight, even if the book was scrolled" {
   (before, after) = each(("1", "?"), ("?", "1"))
   var player = Player()
   _ = player.press(before)
-  expect player.press("\x1b[B".repeat(5)).contains("zucchini")
-  expect player.press(after).contains(" FIG ")
+  expect player.press("\x1b[B".repeat(5)).contains("yoyo")
+  expect player.press(after).contains(" TAG ")
 }
 
 test "no key makes a hint free again" {
   var player = Player()
   detour = each("22", "11", "9", "x\x7f", " ", "x\x1b", "\r", "\t\t", "?")
   _ = player.press("1?{detour}")
-  expect player.press("fig\r").contains("Till $30 ")
+  expect player.press("tag\r").contains("Till $30 ")
 }
 
 test "the receipt accounts for every tube, and waits for Enter" {
   var player = Player()
-  screen = player.press("12onion\rabc1?")
+  screen = player.press("12bingo\rabc1?")
   expect screen.contains("Made from  TAILOR + SALON")
-  expect screen.contains("In drawer  2 long bars, 3 short bars, 3 diagonals, 3 curves")
-  expect screen.contains("Scrapped   2 short bars, 1 diagonal")
+  expect screen.contains("In drawer  3 long bars, 3 short bars, 3 diagonals, 2 curves")
+  expect screen.contains("Scrapped   1 short bar, 2 diagonals")
   expect screen.contains("55 tubes taken in = 41 in stock + 11 sold + 3 scrap")
 
   next = player.press("\r")
@@ -110,7 +110,7 @@ test "the receipt accounts for every tube, and waits for Enter" {
 
 test "the tubes fly for under two seconds, and then the screen is still" {
   var player = Player()
-  start = player.press("12onion\r")
+  start = player.press("12bingo\r")
   for _ in 0..50 {
     player.session.advance(33ms)
     _ = player.press("")
@@ -158,8 +158,8 @@ test "a wasteful player is evicted, and R starts the same game again" {
 
 test "Tab shows the letters, and leaves the word as it was" {
   var player = Player()
-  expect player.press("oni\t").contains("B ┃((   C (     D ┃(")
-  expect player.press("xyz1\r").contains("ONI_ lacks")
+  expect player.press("bin\t").contains("B ┃((   C (     D ┃(")
+  expect player.press("xyz1\r").contains("BIN_ lacks")
 }
 
 test "the help page shows the tubes that each letter costs" {
@@ -180,7 +180,7 @@ test "the help page gives the true prices" {
 
 test "Esc asks before it throws away a sale" {
   var player = Player()
-  expect player.press("12onion\r\r\x1b").contains("Shut the shop?")
+  expect player.press("12bingo\r\r\x1b").contains("Shut the shop?")
   expect not player.press(each("n", "N", "\x1b")).contains("Shut the shop?")
   expect not player.session.has_quit() and player.state.typed.text == ""
   _ = player.press("\x1b{each("y", "Y")}")
@@ -202,7 +202,7 @@ test "Esc doesn't ask once the ending is shown" {
 
 test "no key reaches the shop through the help page or the quit dialog" {
   var player = Player()
-  _ = player.press("12onion\r\r{each("\t", "\x1b")}")
+  _ = player.press("12bingo\r\r{each("\t", "\x1b")}")
   before = copy player.state
   _ = player.press("1?ace")
   expect player.state.shop.stock == before.shop.stock and player.state.typed == before.typed
@@ -232,7 +232,7 @@ fn expect_as_much(roomy: Str, standard: Str) {
 
 test "nothing is cut off at 80 by 24, and a larger screen shows as much" {
   var standard = Player(), roomy = Player(1, each((81, 25), (80, 50), (132, 24), (200, 60)))
-  for keys in ["\t", "\t", "1?", "onion", "2", "\r"] {
+  for keys in ["\t", "\t", "1?", "bingo", "2", "\r"] {
     expect_as_much(roomy.press(keys), standard.press(keys))
   }
 
@@ -265,12 +265,12 @@ test "no keys lose a tube or leave the customer without a word" (seed: Int, choi
 
 test "after a hint, the receipt still says what could have been earned" {
   var player = Player()
-  screen = player.press("12onion\r\r1?hopscotch\r")
+  screen = player.press("123?hopscotch\r")
   expect screen.contains("Paid       $90 ") and not screen.contains("Yours!")
 }
 
 test "Esc clears a word before it quits" {
   var player = Player()
-  _ = player.press("oni\x1b")
+  _ = player.press("bin\x1b")
   expect player.state.typed.text == "" and not player.session.has_quit()
 }

@@ -4,13 +4,13 @@ import ./players { Player, wall_of, wall_with }
 test "only the signs that are apart light the typed word" {
   (keys, glass) = each(("", ""), ("1", "TAILOR"), ("2", "SALON"), ("12", "TAILORSALON"), ("11", ""))
   var player = Player()
-  expect wall_of(player.press("onion{keys}")) == wall_with(Word("ONION"), Word(glass).tubes)
+  expect wall_of(player.press("bingo{keys}")) == wall_with(Word("BINGO"), Word(glass).tubes)
 }
 
 test "leftovers in the drawer light the next word" {
   var player = Player()
-  drawer = Tubes { long: 2, short: 3, diagonal: 3, curve: 3 }
-  expect wall_of(player.press("12onion\r\rhopscotch")) == wall_with(Word("HOPSCOTCH"), drawer)
+  drawer = Tubes { long: 3, short: 3, diagonal: 3, curve: 2 }
+  expect wall_of(player.press("12bingo\r\rhopscotch")) == wall_with(Word("HOPSCOTCH"), drawer)
 }
 
 // The same signs as the wall would show them before anything is typed.

@@ -33,7 +33,7 @@ fn main() {
   wait_for(terminal, edit screen, "Old signs")
   terminal.add("1".bytes)
   wait_for(terminal, edit screen, "apart →")
-  terminal.add("2onion\r".bytes)
+  terminal.add("2bingo\r".bytes)
   wait_for(terminal, edit screen, "Till $50")
   terminal.add("\x1b".bytes)
   wait_for(terminal, edit screen, "Shut the shop?")
