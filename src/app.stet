@@ -32,7 +32,7 @@ pub fn App.new(seed: Int) -> App { App { seed, shop: Game(seed) } }
 
 // Whether quitting now would throw away any sales. A game goes on until its ending is shown.
 pub fn App.is_under_way(self) -> Bool {
-  (@shop.order is not none or @receipt is not none) and not @shop.stock.sold.is_empty()
+  (@shop.order() is not none or @receipt is not none) and not @shop.stock.sold.is_empty()
 }
 
 fn App.retype(edit self, text: Str) {
@@ -73,7 +73,7 @@ pub fn App.sell(edit self) {
 
   // The next order starts with no word and no hint, and with the stock that the sale left.
   claim if was.accepts(sign) { @typed.text == "" and not @shop.had_hint }
-  claim if was.accepts(sign) and was.order is some(filled) {
+  claim if was.accepts(sign) and was.order() is some(filled) {
     @shop.stock.rack == rack_after_sale(was.stock, filled.trade_ins)
   }
 
@@ -96,7 +96,7 @@ pub fn App.sell(edit self) {
   }
 
   claim if was.accepts(sign) and @receipt is some(slip) {
-    was.order == slip.order
+    was.order() == slip.order
       and slip.sale.sign == sign
       and @shop.stock.sold == was.stock.sold + [sign]
   }
@@ -108,7 +108,7 @@ pub fn App.sell(edit self) {
   }
 
   @receipt = Receipt {
-    order: before.order else panic("a sale fills an order"),
+    order: before.order() else panic("a sale fills an order"),
     sale: Offer(before, @typed),
     quote: before.quote_for(@typed),
     best: best_offer(before) else panic("the sale itself was an offer"),

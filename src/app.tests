@@ -12,6 +12,10 @@ data Model {
   scrap: List<Kind> = [],
   till: Int = 0,
   served: List<Text> = [],
+  waiting: List<Order> = [],
+  // Those who walked out after the last sale.
+  gone: List<Order> = [],
+  arrivals: Int = 0,
 }
 
 fn pieces(signs: [Word]) -> List<Kind> {
@@ -88,7 +92,12 @@ fn Model.after_sale(self, plan: Plan, filled: Order, had_hint: Bool) -> Model {
   while rack.size > 4 { scrap += pieces([rack.remove(0)]) }
 
   till = @till + pay(plan.sign, bench, had_hint).total()
-  Model { rack, drawer, scrap, till, served: @served + [filled.theme.name] }
+  served = @served + [filled.theme.name]
+  others = @waiting.filter(each => each.theme.name != filled.theme.name and served.size < 12)
+  everything = drawer + pieces(rack)
+  waiting = others.filter(each => not fitting(each.theme, everything).is_empty())
+  gone = others.filter(each => fitting(each.theme, everything).is_empty())
+  Model { rack, drawer, scrap, till, served, waiting, gone, arrivals: @arrivals }
 }
 
 // Whether a row of the screen, or of one of its panels, says just this, whatever its spacing.
@@ -96,15 +105,36 @@ fn says(screen: Str, text: Str) -> Bool {
   screen.replace("│", "\n").lines().any(row => row.words().list() == text.words().list())
 }
 
-fn Model.check_customer(self, waiting: Order) {
+fn Model.anagrams(self, theme: Theme) -> List<Plan> {
+  @plans(theme).filter(plan => pieces([plan.sign]).size == @bench(plan.apart).size)
+}
+
+// Those who could be the next to arrive, with only the seed to choose between them.
+fn Model.favorites(self) -> List<Theme> {
   everything = @drawer + pieces(@rack)
-  in_reach = built_in.themes.filter(theme => not fitting(theme, everything).is_empty())
-  newcomers = in_reach.filter(theme => not @served.has(theme.name))
-  candidates = if newcomers.is_empty() { in_reach } else { newcomers }
-  expect candidates.any(theme => theme.name == waiting.theme.name)
-  expect (fitting(waiting.theme, everything).size >= 6)
-    == candidates.any(theme => fitting(theme, everything).size >= 6)
-  expect waiting.trade_ins.size == [1, 1, 2][@served.size % 3]
+  var left = built_in.themes.filter(theme => {
+    not fitting(theme, everything).is_empty()
+      and not @waiting.any(each => each.theme.name == theme.name)
+  })
+
+  newcomers = left.filter(theme => not @served.has(theme.name))
+  if not newcomers.is_empty() or not @waiting.is_empty() { left = newcomers }
+  most = left.map(theme => fitting(theme, everything).size).max() else return []
+  left.retain(theme => fitting(theme, everything).size >= min(most, 6))
+  starred = left.filter(theme => not @anagrams(theme).is_empty())
+  if starred.is_empty() { left } else { starred }
+}
+
+// Checks the game's arrivals one at a time, and lets them in.
+fn Model.admit(edit self, counter: [Order]) {
+  expect 1 <= counter.size <= 3 and counter.first_items(@waiting.size) == @waiting
+  for arrival in counter[@waiting.size..] {
+    expect @favorites().has(arrival.theme) and arrival.trade_ins.size == [1, 1, 2][@arrivals % 3]
+    @waiting.push(arrival)
+    @arrivals += 1
+  }
+
+  expect counter.size == 3 or @favorites().is_empty()
 }
 
 // Scrolls through the book, which has to list just the theme's words, and mark those that it
@@ -206,8 +236,8 @@ fn play(seed: Int, habit: Habit) -> Set<Rarity> {
   var model = Model { rack: player.state.shop.stock.rack.map(sign => sign.word) }
   var taken_in = pieces(model.rack).size, street = List<Word>()
   for _ in 0..12 {
-    waiting = copy player.state.shop.order else panic("the game ended early")
-    model.check_customer(waiting)
+    model.admit(player.state.shop.counter.waiting)
+    waiting = copy model.waiting[0]
     plans = model.plans(waiting.theme)
     plan = model.choose(plans, habit, edit rng)
     had_hint = rng.below(4) == 0
@@ -239,6 +269,7 @@ fn play(seed: Int, habit: Habit) -> Set<Rarity> {
     if model.rack.size - plan.apart.size + waiting.trade_ins.size > 4 { seen.add(:sign_pushed_off) }
     if model.served.has(waiting.theme.name) { seen.add(:comeback) }
     if is_short { seen.add(:refusal) }
+    expect player.state.shop.counter.walked_out == after.gone
     model = after
     _ = player.press("\r")
   }
@@ -260,5 +291,5 @@ test "every screen of a game agrees with a plain model" (seed: Int, habit: Habit
 }
 
 test "the games that are checked against the model reach the rare cases" {
-  expect play(1, :greedy).union(play(1, :hoarder)).union(play(1014, :greedy)) == Set.of(Rarity.all)
+  expect play(1, :greedy).union(play(1, :hoarder)).union(play(197, :greedy)) == Set.of(Rarity.all)
 }

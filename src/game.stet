@@ -1,7 +1,8 @@
 // The rules of a game: twelve orders in which to make the rent.
-import random { Rng }
+import random
 import ./catalog { built_in }
-import ./order { Order, choose_theme }
+import ./counter { Counter }
+import ./order { Order, can_serve, holds }
 import ./quote { Quote }
 import ./stock { OldSign, Stock }
 import ./tubes { Kind, Tubes }
@@ -16,74 +17,34 @@ pub type Refusal = closed | off_theme | short_of(Tubes)
 
 pub type Game {
   pub readonly stock: Stock,
-  // This is none once the last customer has been served.
-  pub readonly order: Order?,
+  pub readonly counter: Counter,
   pub readonly had_hint: Bool = false,
   pub readonly till: Int = 0,
-  // The names of the themes that have been served.
-  served: List<Text> = [],
-  rng: Rng,
 }
-  // The customer's theme has a word that can be built from what's in the shop now.
-  claim if @order is some(waiting) { can_serve(@stock, waiting.theme) }
+  // Until the twelfth sale someone is waiting.
+  claim @counter.waiting.is_empty() == (@stock.sold.size >= 12)
+  // Everyone waiting has a word that can be built from what's in the shop now.
+  claim every each in @counter.waiting { can_serve(@stock, each.theme) }
   // Each customer brings enough to serve the next one.
-  claim if @order is some(waiting) { are_old_signs(built_in, waiting.trade_ins) }
-  // The third, sixth, ninth and twelfth customers bring two signs, and the others bring one.
-  claim if @order is some(waiting) {
-    waiting.trade_ins.size == if @stock.sold.size is 2 | 5 | 8 | 11 { 2 } else { 1 }
-  }
-  claim (@order is none) == (@stock.sold.size >= 12)
-  claim @served.size == @stock.sold.size
+  claim every each in @counter.waiting { are_old_signs(built_in, each.trade_ins) }
+  claim every each in @counter.waiting { built_in.themes.has(each.theme) }
+  claim @counter.served.size == @stock.sold.size
   // No sale costs money, or pays more than nine letters, four tips and the bonus.
   claim 0 <= @till <= 180 * @stock.sold.size
-  // A customer only comes back if no new one can be served.
-  claim if @order is some(waiting) and @served.has(waiting.theme.name) {
-    has_no_newcomer(built_in, @stock, @served)
-  }
-  // One with under six words in reach only comes if nobody who's as new has more.
-  claim if @order is some(waiting) { has_fair_choice(built_in, @stock, @served, waiting.theme) }
-  claim if @order is some(waiting) { built_in.themes.has(waiting.theme) }
-  // Only a sale moves glass or money, changes the customer or lifts the cost of a hint.
+  // Only a sale moves glass or money, changes who's waiting or lifts the cost of a hint.
   claim every method except [sell] {
     @stock.received == old @stock.received
       and @stock.drawer == old @stock.drawer
       and @stock.scrap == old @stock.scrap
       and @stock.sold == old @stock.sold
       and @till == old @till
-      and @order == old @order
-      and @served == old @served
+      and @counter.waiting == old @counter.waiting
+      and @counter.served == old @counter.served
       and (@had_hint or not old @had_hint)
   }
 
-spec fn can_serve(shop: Stock, theme: Theme) -> Bool {
-  any each in theme.words { holds(shop, each.tubes) }
-}
-
-spec fn has_no_newcomer(words: Vocabulary, shop: Stock, served: [Text]) -> Bool {
-  every theme in words.themes { served.has(theme.name) or not can_serve(shop, theme) }
-}
-
-spec fn has_fair_choice(words: Vocabulary, shop: Stock, served: [Text], theme: Theme) -> Bool {
-  every other in words.themes {
-    if served.has(other.name) == served.has(theme.name) {
-      choices(shop, theme) >= min(choices(shop, other), 6)
-    }
-  }
-}
-
-spec fn choices(shop: Stock, theme: Theme) -> Int {
-  theme.words.count(each => holds(shop, each.tubes))
-}
-
 spec fn are_old_signs(words: Vocabulary, signs: [Word]) -> Bool {
   signs.size > 0 and every sign in signs { words.old_signs.has(sign) }
-}
-
-spec fn holds(shop: Stock, needed: Tubes) -> Bool {
-  needed.long <= shop.held(:long)
-    and needed.short <= shop.held(:short)
-    and needed.diagonal <= shop.held(:diagonal)
-    and needed.curve <= shop.held(:curve)
 }
 
 spec fn fits_bench(shop: Stock, sign: Word) -> Bool {
@@ -91,7 +52,7 @@ spec fn fits_bench(shop: Stock, sign: Word) -> Bool {
 }
 
 spec fn Game.is_on_theme(self, sign: Word) -> Bool {
-  @order is some(waiting) and waiting.theme.words.any(each => each.text == sign.text)
+  @order() is some(waiting) and waiting.theme.words.any(each => each.text == sign.text)
 }
 
 pub spec fn Game.accepts(self, sign: Word) -> Bool {
@@ -118,23 +79,6 @@ spec fn tubes_pushed_off(signs: [OldSign], kind: Kind) -> Int {
 spec fn without_room(shop: Stock, sign: Word, trade_ins: [Word], kind: Kind) -> Int {
   max(shop.loose(kind) - sign.tubes.count(kind) - 3, 0)
     + tubes_pushed_off(to_hang(shop.whole_signs(), trade_ins), kind)
-}
-
-// Every third customer brings two signs.
-fn trade_in_count(order_number: Int) -> Size {
-  if order_number % 3 == 0 { 2 } else { 1 }
-}
-
-fn next_order(words: Vocabulary, shop: Stock, served: [Text], edit rng: Rng) -> Order {
-  proved require any sign in words.old_signs { holds(shop, sign.tubes) }
-  claim can_serve(shop, result.theme) and words.themes.has(result.theme)
-  claim if served.has(result.theme.name) { has_no_newcomer(words, shop, served) }
-  claim has_fair_choice(words, shop, served, result.theme)
-  claim are_old_signs(words, result.trade_ins)
-  claim result.trade_ins.size == trade_in_count(served.size + 1)
-
-  theme = choose_theme(words.themes, shop, served, edit rng)
-  Order { theme, trade_ins: rng.sample(words.old_signs, trade_in_count(served.size + 1)) }
 }
 
 fn take_in_all(edit shop: Stock, signs: [Word]) {
@@ -173,17 +117,27 @@ fn take_in_all(edit shop: Stock, signs: [Word]) {
 }
 
 pub fn Game.new(seed: Int) -> Game {
-  claim result.order is not none and result.till == 0 and not result.had_hint
+  claim result.order() is not none and result.till == 0 and not result.had_hint
 
   // The shop opens with three whole signs, and no other glass.
   claim result.stock.rack.size == 3 and result.stock.rack.all(sign => not sign.is_apart)
   claim result.stock.drawer == Tubes {} and result.stock.scrap == Tubes {}
-  claim result.stock.sold.is_empty() and result.served.is_empty()
+  claim result.stock.sold.is_empty() and result.counter.served.is_empty()
 
   var rng = random.new(seed), shop = Stock()
   take_in_all(edit shop, rng.sample(built_in.old_signs, opening_signs))
-  first = next_order(built_in, shop, [], edit rng)
-  Game { stock: shop, order: first, rng }
+  Game { stock: shop, counter: Counter(built_in, shop, rng) }
+}
+
+// The chosen customer's order. This is none once the last sale has been made.
+pub fn Game.order(self) -> read Order? { @counter.order() }
+
+pub fn Game.choose(edit self, place: Size) {
+  require place < @counter.waiting.size
+  claim @counter.chosen == place
+  claim identical(self, Game { ..old self, counter: @counter })
+
+  @counter.choose(place)
 }
 
 pub fn Game.set_apart(edit self, hook: Size, is_apart: Bool) {
@@ -225,8 +179,8 @@ pub fn Game.refusal(self, sign: Word) -> Refusal? {
   // The reason that's given is the true one.
   claim match result {
     none => @accepts(sign)
-    some(:closed) => @order is none
-    some(:off_theme) => @order is not none and not @is_on_theme(sign)
+    some(:closed) => @order() is none
+    some(:off_theme) => @order() is not none and not @is_on_theme(sign)
     some(:short_of(_)) => @is_on_theme(sign) and not fits_bench(@stock, sign)
   }
 
@@ -236,13 +190,13 @@ pub fn Game.refusal(self, sign: Word) -> Refusal? {
     }
   }
 
-  waiting = @order else return :closed
+  waiting = @order() else return :closed
   if not waiting.theme.has(sign.text) { return :off_theme }
   bench = @stock.bench()
   if bench.covers(sign.tubes) { none } else { :short_of(sign.tubes.beyond(bench)) }
 }
 
-// Fills the order, takes its trade-ins and calls the next customer.
+// Fills the chosen order and takes its trade-ins. Then customers walk out and arrive.
 pub fn Game.sell(edit self, sign: Word) {
   // Nothing but a count of 2^56 tubes could make a sale panic.
   claim never panics except [Tubes.plus]
@@ -251,12 +205,12 @@ pub fn Game.sell(edit self, sign: Word) {
   claim if succeeds { @stock.sold == old @stock.sold + [sign] }
   claim if succeeds { @till == old @till + (old self).quote_for(sign).total() }
   claim if succeeds { not @had_hint }
-  claim if succeeds and old @order is some(waiting) {
-    @served == old @served + [waiting.theme.name]
+  claim if succeeds and (old self).order() is some(waiting) {
+    @counter.served == old @counter.served + [waiting.theme.name]
   }
 
-  // The only glass that comes in is the customer's trade-ins.
-  claim if succeeds and old @order is some(waiting) {
+  // The only glass that comes in is the buyer's trade-ins.
+  claim if succeeds and (old self).order() is some(waiting) {
     every kind: Kind {
       @stock.received.count(kind)
         == (old @stock.received).count(kind) + waiting.trade_ins.sum(each => each.tubes.count(kind))
@@ -271,11 +225,11 @@ pub fn Game.sell(edit self, sign: Word) {
     }
   }
 
-  claim if succeeds and old @order is some(waiting) {
+  claim if succeeds and (old self).order() is some(waiting) {
     @stock.rack == rack_after_sale(old @stock, waiting.trade_ins)
   }
 
-  claim if succeeds and old @order is some(waiting) {
+  claim if succeeds and (old self).order() is some(waiting) {
     every kind: Kind {
       @stock.scrap.count(kind)
         == (old @stock.scrap).count(kind) + without_room(old @stock, sign, waiting.trade_ins, kind)
@@ -283,26 +237,23 @@ pub fn Game.sell(edit self, sign: Word) {
   }
 
   if @refusal(sign) is some(reason) { fail reason }
-  filled = @order else panic("a closed shop refuses every word")
+  filled = copy @order() else panic("a closed shop refuses every word")
 
   @till += @quote_for(sign).total()
   @stock.build(sign) catch _ { panic("a word that's short is refused") }
   take_in_all(edit @stock, filled.trade_ins)
-  @served.push(filled.theme.name)
   @had_hint = false
-  @order = if @stock.sold.size < orders_per_game {
-    next_order(built_in, @stock, @served, edit @rng)
+  if @stock.sold.size < orders_per_game {
+    @counter.move_on(built_in, @stock)
   } else {
-    none
+    @counter.close()
   }
-
-  prove @served.size == @stock.sold.size
 }
 
 // What a sale would scrap: leftovers with no room in the drawer, and signs with none on the rack.
 pub fn Game.scrap_from(self, sign: Word) -> Tubes {
   require @refusal(sign) is none
-  claim if @order is some(waiting) {
+  claim if @order() is some(waiting) {
     every kind: Kind {
       result.count(kind) == without_room(@stock, sign, waiting.trade_ins, kind)
     }

@@ -1,4 +1,4 @@
-fn Game.waiting(self) -> Order { @order else panic("the game is over") }
+fn Game.waiting(self) -> Order { @order() else panic("the game is over") }
 
 fn Game.take_all_apart(edit self) {
   for hook in 0..@stock.rack.size { @set_apart(hook, true) }
@@ -47,17 +47,51 @@ test "even the most wasteful player can serve every customer" (seed: Int, picks:
 }
 
 test "a seed repeats a game, and other seeds give other customers" {
-  expect Game(7).order == Game(7).order and Game(7).stock == Game(7).stock
+  expect Game(7).counter.waiting == Game(7).counter.waiting and Game(7).stock == Game(7).stock
   expect Set.of(List.filled_by(40, seed => Game(seed).waiting().theme.name)).size >= 10
 }
 
-test "a seed brings the same trade-ins however it's played" (seed: Int) {
-  var thrifty = Game(seed), lavish = Game(seed)
-  for _ in 0..orders_per_game {
-    expect thrifty.waiting().trade_ins == lavish.waiting().trade_ins
-    thrifty.take_all_apart()
-    lavish.take_all_apart()
-    thrifty.sell(thrifty.accepted_words().sorted_by(each => each.tubes.total())[0])
-    lavish.sell(lavish.accepted_words().sorted_by(each => -each.tubes.total())[0])
+// What each arrival brought, in a game of wasteful sales to whichever customers are picked.
+fn trade_ins_in(seed: Int, picks: [u8; 12]) -> List<Text> {
+  var game = Game(seed), brought = List<Text>()
+  for pick in picks {
+    newcomers = game.counter.waiting.last_items(game.counter.arrivals - brought.size)
+    brought += newcomers.map(each => each.trade_ins.map(sign => sign.text).join("+"))
+    game.choose(pick % game.counter.waiting.size)
+    game.take_all_apart()
+    choices = game.accepted_words()
+    game.sell(choices[pick % choices.size])
   }
+
+  brought
+}
+
+test "a seed brings the same trade-ins however it's played" (
+  seed: Int,
+  picks: [u8; 12],
+  other_picks: [u8; 12],
+) {
+  one = trade_ins_in(seed, picks)
+  other = trade_ins_in(seed, other_picks)
+  expect one.first_items(other.size) == other.first_items(one.size)
+  for at, signs in one { expect signs.contains("+") == (at % 3 == 2) }
+}
+
+// These are from the game that had one customer at a time.
+test "a seed keeps its opening signs and its trade-ins" (picks: [u8; 12]) {
+  (seed, rack, brought) = each(
+    (
+      1,
+      "TAILOR SALON BARBER",
+      "SALE BAR HOTEL+RADIO ARCADE MART TACOS+TAILOR MOTEL ARCADE SALE+KEYS LOANS LIQUOR BAGELS+TATTOO",
+    ),
+    (
+      11,
+      "TOYS CAFE CABS",
+      "SPA GARAGE VACANCY+BARBER BAR GRILL KEYS+TIRES TACOS ROOMS KEYS+ARCADE TACOS TATTOO CABS+CINEMA",
+    ),
+  )
+
+  expect Game(seed).stock.rack.map(sign => sign.word.text).join(" ") == rack
+  expect trade_ins_in(seed, picks)[..12].join(" ") == brought
 }

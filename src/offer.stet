@@ -16,7 +16,7 @@ pub fn Offer.new(shop: Game, sign: Word) -> Offer {
 
 // Tries every word with every choice of old signs. Returns none once the game is over.
 pub fn best_offer(shop: Game) -> Offer? {
-  waiting = try shop.order
+  waiting = try shop.order()
   hooks = shop.stock.rack.size
   var trial = copy shop, offers = List<Offer>()
   for choice in 0..(1 << hooks) {

@@ -27,7 +27,7 @@ test "each best offer sells for what it says, and together they make the rent" {
 test "no choice of signs and word beats the best offer" (seed: Int, apart: [Bool; 3]) {
   var shop = Game(seed)
   best = best_offer(shop) else panic("the game has just begun")
-  waiting = shop.order else panic("the game has just begun")
+  waiting = copy shop.order() else panic("the game has just begun")
   for hook, is_apart in apart { shop.set_apart(hook, is_apart) }
   for sign in waiting.theme.words {
     expect shop.refusal(sign) is not none or shop.quote_for(sign).total() <= best.pay

@@ -3,7 +3,7 @@ import random { Rng }
 import ./anagram { has_star }
 import ./stock { Stock }
 import ./tubes { Tubes }
-import ./vocabulary { Theme, Vocabulary }
+import ./vocabulary { Theme }
 import ./word { Word }
 
 // A theme with this many words in reach gives the player a real choice.
@@ -12,41 +12,87 @@ const fair_choice = 6
 // The trade-ins are handed over when the order is filled.
 pub data Order { theme: Theme, trade_ins: List<Word> }
 
-// Picks a theme that has a word within reach. It prefers one that hasn't been `served`, then one
-// with a choice of words, and then one with a star.
-pub fn choose_theme(themes: [Theme], shop: Stock, served: [Text], edit rng: Rng) -> Theme {
-  proved require themes.any(theme => theme.is_within_reach(shop.on_hand()))
-  claim result.is_within_reach(shop.on_hand()) and themes.has(result)
-
-  // A customer only comes back if no new one can be served.
-  claim if served.has(result.name) {
-    every other in themes {
-      served.has(other.name) or not other.is_within_reach(shop.on_hand())
-    }
+// Picks a theme that has a word within reach, and isn't `waiting`. It prefers one that hasn't been
+// `served`, then one with a choice of words, and then one with a star. Returns none if the place
+// stays vacant.
+pub fn choose_theme(
+  themes: [Theme],
+  shop: Stock,
+  served: [Text],
+  waiting: [Order],
+  edit rng: Rng,
+) -> Theme? {
+  claim match result {
+    some(theme) => is_next(themes, shop, served, waiting, theme)
+    none => nobody_may_come(themes, shop, served, waiting)
   }
 
-  // One with under six words in reach only comes if nobody who's as new has more.
-  claim every other in themes {
-    if other.is_within_reach(shop.on_hand()) and served.has(other.name) == served.has(result.name) {
-      words_in_reach(result, shop.on_hand()) >= min(words_in_reach(other, shop.on_hand()), 6)
-    }
-  }
+  available = shop.on_hand()
 
-  // Shuffling all of them draws the same numbers however the game has gone, so that a seed always
-  // brings the same trade-ins.
+  // Each arrival shuffles all of them, and a vacancy shuffles none. That draws the same numbers
+  // however the game has gone, so that a seed always brings the same trade-ins.
+  if not themes.any(theme => is_candidate(theme, available, served, waiting)) { return none }
   var shuffled = copy themes
   rng.shuffle(edit shuffled)
-  available = shop.on_hand()
-  candidates = shuffled.filter(theme => theme.is_within_reach(available))
 
-  // So the panic below can't happen.
-  prove candidates.size > 0
+  candidates = shuffled.filter(theme => is_candidate(theme, available, served, waiting))
   candidates.max_by(theme => {
-    choices = theme.words.count(each => available.covers(each.tubes))
-    (not served.has(theme.name), min(choices, fair_choice), has_star(shop, theme))
-  }) else panic("some theme is within reach")
+    in_reach = theme.words.count(each => available.covers(each.tubes))
+    (not served.has(theme.name), min(in_reach, fair_choice), has_star(shop, theme))
+  })
 }
 
-spec fn words_in_reach(theme: Theme, available: Tubes) -> Int {
-  theme.words.count(each => available.covers(each.tubes))
+fn is_candidate(theme: Theme, available: Tubes, served: [Text], waiting: [Order]) -> Bool {
+  theme.is_within_reach(available)
+    and not waiting.any(each => each.theme.name == theme.name)
+    and (waiting.is_empty() or not served.has(theme.name))
+}
+
+spec fn may_come(shop: Stock, served: [Text], waiting: [Order], theme: Theme) -> Bool {
+  can_serve(shop, theme)
+    and (every each in waiting { each.theme.name != theme.name })
+    and if served.has(theme.name) { waiting.size == 0 }
+}
+
+pub spec fn nobody_may_come(
+  themes: [Theme],
+  shop: Stock,
+  served: [Text],
+  waiting: [Order],
+) -> Bool {
+  every theme in themes { not may_come(shop, served, waiting, theme) }
+}
+
+// Whether this customer may come, and nobody else who may has a better right to.
+pub spec fn is_next(
+  themes: [Theme],
+  shop: Stock,
+  served: [Text],
+  waiting: [Order],
+  theme: Theme,
+) -> Bool {
+  themes.has(theme) and may_come(shop, served, waiting, theme) and every other in themes {
+    if may_come(shop, served, waiting, other) { not comes_before(shop, served, other, theme) }
+  }
+}
+
+// A new customer comes first, and then one with more words in reach, counting up to six.
+spec fn comes_before(shop: Stock, served: [Text], one: Theme, other: Theme) -> Bool {
+  if served.has(one.name) != served.has(other.name) { return served.has(other.name) }
+  min(choices(shop, one), 6) > min(choices(shop, other), 6)
+}
+
+pub spec fn can_serve(shop: Stock, theme: Theme) -> Bool {
+  any each in theme.words { holds(shop, each.tubes) }
+}
+
+spec fn choices(shop: Stock, theme: Theme) -> Int {
+  theme.words.count(each => holds(shop, each.tubes))
+}
+
+pub spec fn holds(shop: Stock, needed: Tubes) -> Bool {
+  needed.long <= shop.held(:long)
+    and needed.short <= shop.held(:short)
+    and needed.diagonal <= shop.held(:diagonal)
+    and needed.curve <= shop.held(:curve)
 }

@@ -42,7 +42,7 @@ pub fn show(sold: Receipt, shop: Game) {
   })
 
   key_row([
-    ("Enter", if shop.order is none { "close up" } else { "next customer" }),
+    ("Enter", if shop.order() is none { "close up" } else { "next customer" }),
     ("Esc", "quit"),
   ])
 }

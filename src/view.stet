@@ -24,7 +24,7 @@ pub fn show(edit state: App) {
       help.show()
     } else if state.receipt is some(sold) {
       receipt.show(sold, state.shop)
-    } else if state.shop.order is some(waiting) {
+    } else if state.shop.order() is some(waiting) {
       workshop.show(state, waiting, rows)
     } else {
       ending.show(state.shop, state.seed)
@@ -44,7 +44,7 @@ fn handle(edit state: App, event: Event) -> Bool {
     _ if state.shows_help => return false
     :key(:enter, _) if state.receipt is not none => state.receipt = none
     _ if state.receipt is not none => return false
-    _ if state.shop.order is not none => return workshop.handle(edit state, event)
+    _ if state.shop.order() is not none => return workshop.handle(edit state, event)
     :key(:char('n' | 'N'), _) => state = App { ..App(state.seed +% 1), shows_help: false }
     :key(:char('r' | 'R'), _) => state = App { ..App(state.seed), shows_help: false }
     else => return false

@@ -129,7 +129,7 @@ fn Player.serve_all(edit self, is_careful: Bool) {
       if best.taken_apart.has(sign.word) or not is_careful { _ = @press("{hook + 1}") }
     }
 
-    waiting = @state.shop.order else panic("there's an offer")
+    waiting = @state.shop.order() else panic("there's an offer")
     fitting = waiting.theme.words.filter(each => @state.shop.refusal(each) is none)
     shortest = fitting.min_by(each => each.text.size) else panic("nothing fits")
     _ = @press("{if is_careful { best.sign.text } else { shortest.text }}\r")
@@ -146,7 +146,8 @@ test "a careful player makes the rent, and N starts another game" {
   expect player.finish(true).contains("Your street") and player.state.shop.till >= rent
   expect not player.press("\r").contains("landlord")
   expect player.press("n").contains("Sold 0/12") and player.state.seed == 2
-  expect player.state.shop.stock == Game(2).stock and player.state.shop.order == Game(2).order
+  expect player.state.shop.stock == Game(2).stock
+  expect player.state.shop.counter.waiting == Game(2).counter.waiting
 }
 
 test "a wasteful player is evicted, and R starts the same game again" {
@@ -214,7 +215,7 @@ test "a whole game can be played at any size" {
   _ = player.press("\t")
   _ = player.press("\t")
   _ = player.finish(false)
-  expect player.state.shop.order is none
+  expect player.state.shop.order() is none
 }
 
 fn is_braille(part: Char) -> Bool { 0x2800 <= Int(part) <= 0x28ff }
@@ -245,7 +246,7 @@ test "no keys lose a tube or leave the customer without a word" (seed: Int, choi
   keys = ["1", "2", "3", "4", "\r", "\r", " ", "?", "q", "\x7f", "\t", "\x1b[B"]
   var player = Player(seed, (40, 16))
   for choice in choices {
-    waiting = player.state.shop.order else return
+    waiting = player.state.shop.order() else return
     fitting =
       waiting.theme.words.filter(each => player.state.shop.stock.on_hand().covers(each.tubes))
     expect not fitting.is_empty()
