@@ -64,6 +64,18 @@ pub fn App.toggle_sign(edit self, hook: Size) {
   @was_refused = false
 }
 
+// Chooses the customer to the left for -1, or to the right for 1, if there is one.
+pub fn App.choose_neighbor(edit self, step: Int) {
+  // Choosing is free, and keeps the word and the signs that are apart.
+  claim @typed == old @typed and @shop.stock == old @shop.stock and @shop.till == old @shop.till
+  claim @shop.had_hint == old @shop.had_hint and @shop.counter.waiting == old @shop.counter.waiting
+
+  place = @shop.counter.chosen + step
+  if not 0 <= place < @shop.counter.waiting.size { return }
+  @shop.choose(place)
+  @was_refused = false
+}
+
 pub fn App.sell(edit self) {
   spec was = old @shop
   spec sign = old @typed

@@ -2,7 +2,7 @@
 import random { Rng }
 import ./catalog { built_in }
 import ./palette
-import ./players { Player, page_of, wall_of, wall_with }
+import ./players { Player, clue_of, counter_of, left_key, page_of, right_key, wall_of, wall_with }
 import ./vocabulary { Theme }
 
 // The model keeps a list with an item for each tube, and uses none of the game's arithmetic.
@@ -65,14 +65,16 @@ fn in_dollars(paid: Quote) -> Text {
   text
 }
 
-data Plan { apart: List<Int>, sign: Word }
+data Plan { theme: Text, apart: List<Int>, sign: Word }
 
 // Every way to fill the order.
 fn Model.plans(self, theme: Theme) -> List<Plan> {
   var choices: List<List<Int>> = [[]]
   for hook in 0..@rack.size { choices += choices.map(apart => apart + [hook]) }
 
-  choices.flat_map(apart => fitting(theme, @bench(apart)).map(sign => Plan { apart, sign }))
+  choices.flat_map(apart => {
+    fitting(theme, @bench(apart)).map(sign => Plan { theme: theme.name, apart, sign })
+  })
 }
 
 fn Model.worth(self, plan: Plan) -> Int { pay(plan.sign, @bench(plan.apart), false).total() }
@@ -140,18 +142,40 @@ fn Model.admit(edit self, counter: [Order]) {
 // Scrolls through the book, which has to list just the theme's words, and mark those that it
 // should.
 fn check_book(edit player: Player, theme: Theme, marked: [Word]) {
-  pages = page_of(player.press("")) + page_of(player.press("\x1b[B".repeat(4)))
+  var pages = page_of(player.press(""))
+  for _ in 0..2 { pages += page_of(player.press("\x1b[B".repeat(3))) }
   listed = pages.replace("│", " ").replace("┃", " ").words().map(entry => "{entry}")
   wanted =
     theme.words.map(sign => if marked.has(sign) { sign.text } else { sign.text.lower_ascii() })
   expect Set.of(listed) == Set.of(wanted)
 }
 
+fn Model.clue(self, theme: Theme) -> Text {
+  var best = @anagrams(theme)
+  letters = best.map(plan => plan.sign.text.size).max() else return ""
+  best.retain(plan => plan.sign.text.size == letters)
+  fewest = best.map(plan => plan.apart.size).min()
+  best.retain(plan => plan.apart.size == fewest)
+  best.sort_by(plan => plan.apart.map(hook => "{hook}").join(""))
+  source = if best[0].apart.is_empty() { "the drawer alone" } else { @sources(best[0]) }
+  "Anagram: {letters} letters from {source}"
+}
+
+fn Model.check_counter(self, screen: Str, chosen: Order) {
+  expect counter_of(screen) == @waiting.map(each => {
+    pointer = if each == chosen { "▸ " } else { "" }
+    star = if @anagrams(each.theme).is_empty() { "" } else { " ★" }
+    "{pointer}{each.theme.name}{star}: {each.trade_ins.map(sign => sign.text).join(" and ")}"
+  })
+
+  expect says(screen, "{chosen.theme.customer}: “{chosen.theme.request}”")
+  expect clue_of(screen) == @clue(chosen.theme) and not screen.contains("…")
+}
+
 // The word may be any of the theme's, whether or not it fits.
 fn Model.check_workshop(self, screen: Str, plan: Plan, waiting: Order, had_hint: Bool) {
-  trade_ins = waiting.trade_ins.map(sign => sign.text).join(" and ")
-  expect says(screen, "{waiting.theme.customer}: “{waiting.theme.request}”")
-  expect says(screen, @heading()) and says(screen, "Trades in {trade_ins} once the job is done.")
+  @check_counter(screen, waiting)
+  expect says(screen, @heading())
   for hook, sign in @rack {
     counts = Kind.all.map(kind => "{sign.tubes.count(kind)}{palette.symbol(kind)}").join(" ")
     status = if plan.apart.has(hook) { "apart →" } else { "whole" }
@@ -228,7 +252,16 @@ fn Model.choose(self, plans: [Plan], habit: Habit, edit rng: Rng) -> Plan {
   chosen else panic("the player is stuck")
 }
 
-type Rarity = anagram | hinted_tip | only_leftovers | sign_pushed_off | refusal | comeback
+type Rarity =
+  | anagram
+  | hinted_tip
+  | only_leftovers
+  | sign_pushed_off
+  | refusal
+  | comeback
+  | walk_out
+  | vacancy
+  | thirteenth_arrival
 
 // Returns the rarer things that happened in the game.
 fn play(seed: Int, habit: Habit) -> Set<Rarity> {
@@ -237,12 +270,18 @@ fn play(seed: Int, habit: Habit) -> Set<Rarity> {
   var taken_in = pieces(model.rack).size, street = List<Word>()
   for _ in 0..12 {
     model.admit(player.state.shop.counter.waiting)
-    waiting = copy model.waiting[0]
+    model.check_counter(player.press(""), model.waiting[0])
+    plan = model.choose(model.waiting.flat_map(each => model.plans(each.theme)), habit, edit rng)
+    place = model.waiting.find_where(each => each.theme.name == plan.theme) else panic("whose?")
+    waiting = copy model.waiting[place]
     plans = model.plans(waiting.theme)
-    plan = model.choose(plans, habit, edit rng)
     had_hint = rng.below(4) == 0
     if had_hint { _ = player.press("?") }
     _ = player.press(plan.apart.map(hook => "{hook + 1}").join(""))
+
+    // Go past the right end, and then back to the buyer.
+    model.check_counter(player.press(right_key.repeat(3)), model.waiting[model.waiting.size - 1])
+    _ = player.press(left_key.repeat(model.waiting.size - 1 - place))
     marked: List<Word> = if had_hint { fitting(waiting.theme, model.bench(plan.apart)) } else { [] }
     check_book(edit player, waiting.theme, marked)
 
@@ -268,6 +307,9 @@ fn play(seed: Int, habit: Habit) -> Set<Rarity> {
     if plan.apart.is_empty() { seen.add(:only_leftovers) }
     if model.rack.size - plan.apart.size + waiting.trade_ins.size > 4 { seen.add(:sign_pushed_off) }
     if model.served.has(waiting.theme.name) { seen.add(:comeback) }
+    if not after.gone.is_empty() { seen.add(:walk_out) }
+    if model.waiting.size < 3 { seen.add(:vacancy) }
+    if model.arrivals > 12 { seen.add(:thirteenth_arrival) }
     if is_short { seen.add(:refusal) }
     expect player.state.shop.counter.walked_out == after.gone
     model = after
@@ -291,5 +333,5 @@ test "every screen of a game agrees with a plain model" (seed: Int, habit: Habit
 }
 
 test "the games that are checked against the model reach the rare cases" {
-  expect play(1, :greedy).union(play(1, :hoarder)).union(play(197, :greedy)) == Set.of(Rarity.all)
+  expect play(1, :greedy).union(play(1, :hoarder)).union(play(372, :greedy)) == Set.of(Rarity.all)
 }

@@ -32,6 +32,8 @@ pub table symbol(kind: Kind) -> Str {
   :curve    => "("
 }
 
+pub const star = "★"
+
 pub fn tube_style(kind: Kind) -> Style { Style { color: gas(kind).color(), bold: true } }
 
 pub const page = Style { color: :rgb(225, 220, 235), background: night.color() }

@@ -76,7 +76,7 @@ fn letter_strokes(letter: u8) -> List<Stroke> {
     'N' => [upright(0), upright(12), slant(2, 1, 10, 19)]
     'O' => [arc((6, 10), (6, 10), 90, 270), arc((6, 10), (6, 10), -90, 90)]
     'P' => [upright(0), arc((2, 6), (10, 6), -90, 90)]
-    'Q' => [arc((6, 10), (6, 10), 90, 270), arc((6, 10), (6, 10), -90, 90), slant(6, 12, 12, 21)]
+    'Q' => [arc((6, 10), (6, 10), 90, 270), arc((6, 10), (6, 10), -90, 90), slant(6, 11, 12, 20)]
     'R' => [upright(0), arc((2, 5), (9, 5), -90, 90), slant(5, 12, 12, 20)]
     'S' => [arc((6, 5), (5.5, 5), 90, 335), arc((6, 15), (6, 5), -90, 155)]
     'T' => [line(:long, 6, 2, 6, 20), bar(0, 0, 12)]

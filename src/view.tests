@@ -1,7 +1,7 @@
 // With seed 1, the shop has TAILOR, SALON and BARBER, and the first theme is games.
 import ./offer { best_offer }
 import ./palette
-import ./players { Player }
+import ./players { Player, left_key, right_key }
 import ./tubes { Kind }
 import ./word { Word }
 
@@ -53,10 +53,13 @@ test "a key does the same however the terminal sends it" {
     ("\r", "\x1bOM"),
     ("\x1b[A", "\x1bOA"),
     ("\x1b[B", "\x1bOB"),
+    ("\x1b[C", "\x1bOC"),
+    ("\x1b[D", "\x1bOD"),
   )
 
-  // A scrolled book, a word that sells, a receipt, the help page and the quit dialog.
-  before = each("\x1b[B", "12bingo", "12bingo\r", "bi\t", "12bingo\r\x1b")
+  // A scrolled book, the middle customer, a word that sells, a receipt, the help page and the quit
+  // dialog.
+  before = each("\x1b[B", right_key, "12bingo", "12bingo\r", "bi\t", "12bingo\r\x1b")
   var player = Player(), twin = Player()
   _ = player.press(before)
   _ = twin.press(before)
@@ -90,7 +93,7 @@ test "a hint's marks are in sight, even if the book was scrolled" {
 
 test "no key makes a hint free again" {
   var player = Player()
-  detour = each("22", "11", "9", "x\x7f", " ", "x\x1b", "\r", "\t\t", "?")
+  detour = each("22", "11", "9", "x\x7f", " ", "x\x1b", "\r", "\t\t", "?", "{right_key}{left_key}")
   _ = player.press("1?{detour}")
   expect player.press("tag\r").contains("Till $30 ")
 }
@@ -205,9 +208,9 @@ test "no key reaches the shop through the help page or the quit dialog" {
   var player = Player()
   _ = player.press("12bingo\r\r{each("\t", "\x1b")}")
   before = copy player.state
-  _ = player.press("1?ace")
+  _ = player.press("1?ace{right_key}")
   expect player.state.shop.stock == before.shop.stock and player.state.typed == before.typed
-  expect not player.state.shop.had_hint
+  expect not player.state.shop.had_hint and player.state.shop.counter.chosen == 0
 }
 
 test "a whole game can be played at any size" {
@@ -243,7 +246,8 @@ test "nothing is cut off at 80 by 24, and a larger screen shows as much" {
 }
 
 test "no keys lose a tube or leave the customer without a word" (seed: Int, choices: [u8; 30]) {
-  keys = ["1", "2", "3", "4", "\r", "\r", " ", "?", "q", "\x7f", "\t", "\x1b[B"]
+  arrows: List<Str> = ["\x1b[B", left_key, right_key]
+  keys = ["1", "2", "3", "4", "\r", "\r", " ", "?", "q", "\x7f", "\t"] + arrows
   var player = Player(seed, (40, 16))
   for choice in choices {
     waiting = player.state.shop.order() else return

@@ -1,20 +1,24 @@
 // The main screen, where the player takes signs apart and tries words.
 import extra/term_ui as ui
 import extra/tui { Event, Frame, Run }
+import ./anagram { find_clue, has_star }
 import ./app { App }
 import ./book
 import ./game { Game }
 import ./neon
 import ./order { Order }
-import ./palette { accent, bad, border, good, muted, plain, strong }
+import ./palette { accent, bad, border, good, money, muted, plain, strong }
 import ./stock { Stock }
 import ./strokes
 import ./tubes { Kind, Tubes }
 import ./widgets { centered, key_row, line, payment, run }
 import ./word { Word }
 
-// This leaves seven rows for the sign.
-const rows_without_book = 18
+// This leaves six rows for the sign, which is the height of its letters.
+const rows_without_book = 19
+
+const label_columns = 11
+const columns_per_customer = 22
 
 // Returns false for a key that means nothing here.
 pub fn handle(edit state: App, event: Event) -> Bool {
@@ -22,6 +26,8 @@ pub fn handle(edit state: App, event: Event) -> Bool {
     :key(:char(letter), :plain | :shift) if letter is 'a'..='z' | 'A'..='Z' =>
       state.type_letter(letter)
     :key(:char(digit), :plain) if digit is '1'..='9' => state.toggle_sign(Int(digit) - Int('1'))
+    :key(:left, _) => state.choose_neighbor(-1)
+    :key(:right, _) => state.choose_neighbor(1)
     :key(:backspace, _) | :key(:char('h'), :ctrl) => state.delete_letter()
     :key(:char(' '), :plain) | :key(:char('u'), :ctrl) => state.clear_word()
     :key(:char('?'), _) => state.shop.take_hint()
@@ -34,7 +40,8 @@ pub fn handle(edit state: App, event: Event) -> Bool {
 }
 
 pub fn show(state: App, waiting: Order, rows: Size) {
-  customer(waiting)
+  counter(state.shop)
+  customer(state.shop.stock, waiting)
   ui.canvas((edit frame) => paint_wall(edit frame, state.typed, state.shop.stock))
   centered(verdict(state, waiting))
   ui.row(height: :fixed(6), () => {
@@ -56,10 +63,34 @@ pub fn show(state: App, waiting: Order, rows: Size) {
   ])
 }
 
-fn customer(waiting: Order) {
+// A column for each customer, with their theme and any star above their trade-ins.
+fn counter(shop: Game) {
+  ui.row(() => {
+    ui.column(width: :fixed(label_columns), () => {
+      line([run("←→", strong), run(" choose", muted)])
+      line([run("Trades in", muted)])
+    })
+
+    for place, waiting in shop.counter.waiting {
+      is_chosen = place == shop.counter.chosen
+      name = run(
+        "{if is_chosen { "▸" } else { " " }} {waiting.theme.name}",
+        if is_chosen { accent } else { plain },
+      )
+      star = run(if has_star(shop.stock, waiting.theme) { " {palette.star}" } else { "" }, money)
+      signs = waiting.trade_ins.map(sign => sign.text).join(" and ")
+      ui.column(width: :fixed(columns_per_customer), () => {
+        line([name, star])
+        line([run("  {signs}", if is_chosen { plain } else { muted })])
+      })
+    }
+  })
+}
+
+// The clue's row is blank for a customer with no star, so that choosing doesn't move the wall.
+fn customer(shop: Stock, waiting: Order) {
   line([run("{waiting.theme.customer}: ", accent), run("“{waiting.theme.request}”")])
-  signs = waiting.trade_ins.map(sign => sign.text).join(" and ")
-  line([run("Trades in ", muted), run(signs), run(" once the job is done.", muted)])
+  ui.label(find_clue(shop, waiting.theme)?.in_words(shop) else "", style: money)
 }
 
 // Until something is typed, the wall shows the signs that are apart, or else the oldest one, unlit.

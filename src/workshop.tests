@@ -1,5 +1,5 @@
 // With seed 1, the shop has TAILOR, SALON and BARBER.
-import ./players { Player, wall_of, wall_with }
+import ./players { Player, clue_of, counter_of, left_key, page_of, right_key, wall_of, wall_with }
 
 test "only the signs that are apart light the typed word" {
   (keys, glass) = each(("", ""), ("1", "TAILOR"), ("2", "SALON"), ("12", "TAILORSALON"), ("11", ""))
@@ -43,4 +43,98 @@ test "the bench's row lights only the tubes that the word uses" {
     else panic("the bench has a row for long bars")
   expect row.any(part => part.text == "┃" and part.style.color == palette.gas(:long).color())
   expect row.any(part => part.text == "┃┃┃" and part.style.color == muted.color)
+}
+
+// The same without the customers' themes, which the seed chooses among equals.
+fn trade_ins_of(screen: Str) -> List<Text> {
+  counter_of(screen).map(column => "{column.cut(':').1 else ""}").map(signs => "{signs.trim()}")
+}
+
+test "following a clue earns the bonus, and the others move left" {
+  var player = Player(4)
+  opening = player.press("")
+  expect counter_of(opening)[0] == "▸ travel ★: ROOMS" and opening.count("★") == 1
+  expect trade_ins_of(opening) == ["ROOMS", "CINEMA", "MARKET and FLORIST"]
+  expect opening.contains("Wanda Farr") and clue_of(opening) == "Anagram: 4 letters from MART"
+  expect player.press("1tram\r").contains("Paid       $40 + $40 tip + $50 anagram bonus")
+
+  next = player.press("\r")
+  expect player.state.shop.stock.rack.map(sign => sign.word.text) == ["GROCERY", "RADIO", "ROOMS"]
+  expect counter_of(next)[..2] == ["▸ {counter_of(opening)[1]}", counter_of(opening)[2]]
+  expect trade_ins_of(next)[2] == "OPEN" and not next.contains("★") and clue_of(next) == ""
+}
+
+test "choosing stops at the ends, and keeps the word and the signs that are apart" {
+  var player = Player(4)
+  expect player.press("") == player.press(left_key)
+  third = player.press("1tram{right_key.repeat(3)}\r")
+  expect counter_of(third)[2].starts_with("▸") and third.count("▸") == 1
+  expect third.contains("apart →") and third.contains("TRAM_ isn't in the book")
+  expect player.press(left_key.repeat(2)).contains("TRAM_ sells for $40 + $40 tip + $50")
+  slip = player.press("\r")
+  expect slip.contains("Wanda Farr: “TRAM!") and slip.contains("Till $130 ")
+}
+
+test "a refusal is forgotten when another customer is chosen" {
+  var player = Player(4)
+  expect player.press("1tra\r{left_key}").contains("TRA_ isn't in the book")
+  expect player.press("{right_key}{left_key}").contains("TRA_ Keep typing.")
+}
+
+test "a hint follows whoever is chosen, and changes no star or clue" {
+  var player = Player(4)
+  opening = player.press("")
+  hinted = player.press("{right_key}?{left_key}1")
+  expect page_of(hinted).contains(" TRAM ")
+  expect counter_of(hinted) == counter_of(opening) and clue_of(hinted) == clue_of(opening)
+  expect player.press("tram\r").contains("Till $40 ")
+}
+
+// The clue that this customer shows, once they're chosen.
+fn Player.clue_for(edit self, customer: Str) -> Text {
+  for keys in [left_key.repeat(2), right_key, right_key] {
+    screen = @press(keys)
+    if screen.contains("{customer}: ") { return clue_of(screen) }
+  }
+
+  panic("{customer} isn't waiting")
+}
+
+test "the clues on opening day" {
+  (seed, customer, clue) = each(
+    (1, "Madame Zora", "8 letters from BARBER"),
+    (1, "Pinball Pia", "5 letters from SALON"),
+    (16, "Wanda Farr", "6 letters from SPA + BAR"),
+    (98, "Monsieur Yves", "6 letters from FLORIST"),
+    (38, "Indigo Joe", "4 letters from SALE"),
+  )
+
+  var player = Player(seed)
+  expect player.clue_for(customer) == "Anagram: {clue}"
+}
+
+test "all three may have stars, or none" {
+  (seed, stars) = each((38, 3), (18, 0))
+  var player = Player(seed)
+  expect counter_of(player.press("")).size == 3 and player.press("").count("★") == stars
+}
+
+test "a star outlasts an anagram, but leftovers can spoil it" {
+  var player = Player(), other = Player()
+  expect counter_of(player.press(""))[..2] == ["▸ games ★: SALE", "magic ★: BAR"]
+  expect player.press("2darts\r").contains("Till $140 ")
+  expect counter_of(player.press("\r"))[0] == "▸ magic ★: BAR"
+  expect player.clue_for("Madame Zora") == "Anagram: 8 letters from BARBER"
+
+  expect other.press("2ski\r").contains("Till $30 ")
+  expect other.state.shop.stock.drawer == Tubes { long: 1, short: 2, diagonal: 1, curve: 2 }
+  expect counter_of(other.press("\r"))[0] == "▸ magic: BAR" and other.clue_for("Madame Zora") == ""
+}
+
+test "the wall shows each letter as a taller one would" {
+  letter = Word("{Char(u8(each(65..91)))}")
+  var player = Player(), tall = Frame.new((78, 7))
+  neon.paint_word(edit tall, letter, Word("TAILORSALONBARBER").tubes)
+  shown = wall_of(player.press("123{letter.text}")).join("")
+  expect shown.words().list() == tall.text().words().list()
 }
