@@ -65,7 +65,7 @@ fn in_dollars(paid: Quote) -> Text {
   text
 }
 
-data Plan { theme: Text, apart: List<Int>, sign: Word }
+data Plan { customer: Text, apart: List<Int>, sign: Word }
 
 // Every way to fill the order.
 fn Model.plans(self, theme: Theme) -> List<Plan> {
@@ -73,7 +73,7 @@ fn Model.plans(self, theme: Theme) -> List<Plan> {
   for hook in 0..@rack.size { choices += choices.map(apart => apart + [hook]) }
 
   choices.flat_map(apart => {
-    fitting(theme, @bench(apart)).map(sign => Plan { theme: theme.name, apart, sign })
+    fitting(theme, @bench(apart)).map(sign => Plan { customer: theme.customer, apart, sign })
   })
 }
 
@@ -106,6 +106,9 @@ fn Model.after_sale(self, plan: Plan, filled: Order, had_hint: Bool) -> Model {
 fn says(screen: Str, text: Str) -> Bool {
   screen.replace("│", "\n").lines().any(row => row.words().list() == text.words().list())
 }
+
+// The screen's words in one line, for text that may wrap.
+fn flowed(screen: Str) -> Text { screen.replace("│", " ").words().list().join(" ") }
 
 fn Model.anagrams(self, theme: Theme) -> List<Plan> {
   @plans(theme).filter(plan => pieces([plan.sign]).size == @bench(plan.apart).size)
@@ -224,7 +227,9 @@ fn Model.check_best_sale(self, screen: Str, plans: [Plan], paid: Int) {
     expect says(screen, "Best sale Yours! Nothing would have paid more.")
   } else {
     expect plans.filter(plan => @worth(plan) == best).any(plan => {
-      says(screen, "Best sale {plan.sign.text} from {@sources(plan)}, for ${best}")
+      flowed(screen).contains(
+        "Best sale {plan.sign.text} from {@sources(plan)}, to {plan.customer}, for ${best} "
+      )
     })
   }
 }
@@ -237,6 +242,10 @@ fn Model.check_receipt(self, screen: Str, plan: Plan, filled: Order, had_hint: B
   expect says(screen, "In drawer {tally(after.drawer).in_words()}")
   expect says(screen, "Scrapped {tally(without(after.scrap, @scrap)).in_words()}")
   expect says(screen, "Traded in {filled.trade_ins.map(sign => sign.text).join(" + ")}")
+
+  names = after.gone.map(each => each.theme.customer).join(" and ")
+  expect says(screen, "Counter {names} walked out: no word in reach.") == (names != "")
+  expect screen.contains("walked out") == (names != "") and not screen.contains("…")
 }
 
 // A hoarder takes as few signs apart as will do, so the rack fills up.
@@ -271,10 +280,11 @@ fn play(seed: Int, habit: Habit) -> Set<Rarity> {
   for _ in 0..12 {
     model.admit(player.state.shop.counter.waiting)
     model.check_counter(player.press(""), model.waiting[0])
-    plan = model.choose(model.waiting.flat_map(each => model.plans(each.theme)), habit, edit rng)
-    place = model.waiting.find_where(each => each.theme.name == plan.theme) else panic("whose?")
+    plans = model.waiting.flat_map(each => model.plans(each.theme))
+    plan = model.choose(plans, habit, edit rng)
+    place =
+      model.waiting.find_where(each => each.theme.customer == plan.customer) else panic("whose?")
     waiting = copy model.waiting[place]
-    plans = model.plans(waiting.theme)
     had_hint = rng.below(4) == 0
     if had_hint { _ = player.press("?") }
     _ = player.press(plan.apart.map(hook => "{hook + 1}").join(""))
@@ -311,7 +321,6 @@ fn play(seed: Int, habit: Habit) -> Set<Rarity> {
     if model.waiting.size < 3 { seen.add(:vacancy) }
     if model.arrivals > 12 { seen.add(:thirteenth_arrival) }
     if is_short { seen.add(:refusal) }
-    expect player.state.shop.counter.walked_out == after.gone
     model = after
     _ = player.press("\r")
   }

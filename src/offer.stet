@@ -3,26 +3,31 @@ import ./game { Game }
 import ./quote { Quote }
 import ./word { Word }
 
-pub data Offer { sign: Word, taken_apart: List<Word>, pay: Int }
+pub data Offer { customer: Text, sign: Word, taken_apart: List<Word>, pay: Int }
 
-// What selling this sign would do, with the bench as it is and no hint taken.
+// What selling this sign to the chosen customer would do, with the bench as it is and no hint
+// taken.
 pub fn Offer.new(shop: Game, sign: Word) -> Offer {
   Offer {
+    customer: shop.order()?.theme.customer else panic("an offer is made to someone"),
     sign,
     taken_apart: shop.stock.signs_apart(),
     pay: Quote(sign, shop.stock.bench(), had_hint: false).total(),
   }
 }
 
-// Tries every word with every choice of old signs. Returns none once the game is over.
+// Tries every waiting customer's words with every choice of old signs. Returns none once the game
+// is over.
 pub fn best_offer(shop: Game) -> Offer? {
-  waiting = try shop.order()
   hooks = shop.stock.rack.size
   var trial = copy shop, offers = List<Offer>()
-  for choice in 0..(1 << hooks) {
-    for hook in 0..hooks { trial.set_apart(hook, ((choice >> hook) & 1) == 1) }
-    for sign in waiting.theme.words {
-      if trial.refusal(sign) is none { offers.push(Offer(trial, sign)) }
+  for place, waiting in shop.counter.waiting {
+    trial.choose(place)
+    for choice in 0..(1 << hooks) {
+      for hook in 0..hooks { trial.set_apart(hook, ((choice >> hook) & 1) == 1) }
+      for sign in waiting.theme.words {
+        if trial.refusal(sign) is none { offers.push(Offer(trial, sign)) }
+      }
     }
   }
 

@@ -1,6 +1,9 @@
 import ./game { orders_per_game, rent }
 
 fn sell(edit shop: Game, offer: Offer) {
+  place = shop.counter.waiting.find_where(each => each.theme.customer == offer.customer)
+  shop.choose(place else panic("an offer is to someone who's waiting"))
+
   // The rack may hold two signs that say the same.
   var wanted = copy offer.taken_apart
   for hook in 0..shop.stock.rack.size {
@@ -24,9 +27,14 @@ test "each best offer sells for what it says, and together they make the rent" {
   expect shop.stock.sold.size == orders_per_game and shop.till >= rent
 }
 
-test "no choice of signs and word beats the best offer" (seed: Int, apart: [Bool; 3]) {
+test "no choice of customer, signs and word beats the best offer" (
+  seed: Int,
+  apart: [Bool; 3],
+  pick: u8,
+) {
   var shop = Game(seed)
   best = best_offer(shop) else panic("the game has just begun")
+  shop.choose(pick % shop.counter.waiting.size)
   waiting = copy shop.order() else panic("the game has just begun")
   for hook, is_apart in apart { shop.set_apart(hook, is_apart) }
   for sign in waiting.theme.words {

@@ -5,7 +5,8 @@ import ./app { Receipt }
 import ./flight
 import ./game { Game }
 import ./neon
-import ./palette { accent, border, good, money, muted, strong }
+import ./order { Order }
+import ./palette { accent, bad, border, good, money, muted, strong }
 import ./quote { Quote }
 import ./strokes
 import ./widgets { key_row, ledger, line, payment, run }
@@ -39,6 +40,9 @@ pub fn show(sold: Receipt, shop: Game) {
     entry("Traded in", [run(sources(sold.order.trade_ins))])
     entry("Ledger", [run(ledger(shop.stock))])
     entry("Best sale", comparison(sold))
+    if not shop.counter.walked_out.is_empty() {
+      entry("Counter", walk_outs(shop.counter.walked_out))
+    }
   })
 
   key_row([
@@ -47,7 +51,18 @@ pub fn show(sold: Receipt, shop: Game) {
   ])
 }
 
-fn entry(label: Str, runs: List<Run>) { line([run(label.pad_end(11), muted)] + runs) }
+// A best sale from three or four signs can take a second row.
+fn entry(label: Str, runs: List<Run>) {
+  ui.row(() => {
+    ui.label(label, style: muted, width: :fixed(11))
+    ui.styled_text(runs, width: :fill)
+  })
+}
+
+fn walk_outs(gone: [Order]) -> List<Run> {
+  names = gone.map(each => each.theme.customer).join(" and ")
+  [run("{names} walked out", bad), run(": no word in reach.")]
+}
 
 fn sources(signs: [Word]) -> Text {
   if signs.is_empty() { "leftovers" } else { signs.map(sign => sign.text).join(" + ") }
@@ -66,7 +81,7 @@ fn comparison(sold: Receipt) -> List<Run> {
 
   [
     run(best.sign.text, strong),
-    run(" from {sources(best.taken_apart)}, for "),
+    run(" from {sources(best.taken_apart)}, to {best.customer}, for "),
     run("${best.pay}", money),
   ]
 }

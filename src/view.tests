@@ -128,6 +128,11 @@ fn Player.serve_all(edit self, is_careful: Bool) {
   for served in 0..orders_per_game {
     if served > 0 { _ = @press("\r") }
     best = best_offer(@state.shop) else panic("the game ended early")
+    place = @state.shop.counter.waiting.find_where(each => each.theme.customer == best.customer)
+    if is_careful {
+      _ = @press(right_key.repeat(place else panic("the buyer is waiting")))
+    }
+
     for hook, sign in copy @state.shop.stock.rack {
       if best.taken_apart.has(sign.word) or not is_careful { _ = @press("{hook + 1}") }
     }
