@@ -198,7 +198,8 @@ fn Model.check_workshop(self, screen: Str, plan: Plan, waiting: Order, had_hint:
 }
 
 fn Model.heading(self) -> Text {
-  "SECONDHAND NEON Sold {@served.size}/12 Scrap {@scrap.size} Till ${@till} of $850 rent"
+  till = @till.with_commas()
+  "SECONDHAND NEON Sold {@served.size}/12 Scrap {@scrap.size} Till ${till} of $1,000 rent"
 }
 
 fn Model.verdict(self, plan: Plan, waiting: Order, had_hint: Bool) -> Text {
@@ -326,10 +327,10 @@ fn play(seed: Int, habit: Habit) -> Set<Rarity> {
   }
 
   ending = player.press("")
-  expect ending.contains("The landlord has come") == (model.till < 850)
-  expect ending.contains("the lights stay on") == (850 <= model.till < 1000)
-  expect ending.contains("people cross town") == (1000 <= model.till < 1100)
-  expect ending.contains("afford new glass") == (model.till >= 1100)
+  expect ending.contains("The landlord has come") == (model.till < 1000)
+  expect ending.contains("the lights stay on") == (1000 <= model.till < 1250)
+  expect ending.contains("people cross town") == (1250 <= model.till < 1400)
+  expect ending.contains("afford new glass") == (model.till >= 1400)
   expect ending.words().list().join(" ").contains("{model.ledger(taken_in, street)}. Seed {seed}.")
   for row in street.chunks(4) { expect says(ending, row.map(sign => sign.text).join(" ")) }
 

@@ -7,8 +7,8 @@ import ./tubes { Kind, Tubes }
 import ./widgets { centered, key_row, ledger, run }
 import ./word { Word }
 
-const famous_takings = 1000
-const legend_takings = 1100
+const famous_takings = 1250
+const legend_takings = 1400
 const signs_per_row = 4
 
 table Rank | sign: Str | story: Str {
@@ -23,8 +23,10 @@ fn rank_for(till: Int) -> Rank {
   if till < famous_takings { :open } else if till < legend_takings { :famous } else { :legend }
 }
 
-expect [849, 850, 999, 1000, 1099, 1100].map(till => rank_for(till))
-  == [:evicted, :open, :open, :famous, :famous, :legend]
+expect [990, 999, 1000, 1240, 1249].map(till => rank_for(till))
+  == [:evicted, :evicted, :open, :open, :open]
+
+expect [1250, 1390, 1399, 1400].map(till => rank_for(till)) == [:famous, :famous, :famous, :legend]
 
 pub fn show(shop: Game, seed: Int) {
   rank = rank_for(shop.till)

@@ -10,7 +10,7 @@ import ./vocabulary { Theme, Vocabulary }
 import ./word { Word }
 
 pub const orders_per_game = 12
-pub const rent = 850
+pub const rent = 1000
 const opening_signs = 3
 
 pub type Refusal = closed | off_theme | short_of(Tubes)

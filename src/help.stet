@@ -19,7 +19,7 @@ pub fn show() {
   ui.canvas((edit frame) => neon.paint_word(edit frame, title, title.tubes))
   ui.text(
     "There's no money for new glass. Take old signs apart, and spell each customer a word from"
-      + " their book. You have {orders_per_game} orders to make the ${rent} rent."
+      + " their book. You have {orders_per_game} orders to make the ${rent.with_commas()} rent."
   )
   ui.label("")
   earning(price_per_letter, "for each letter")

@@ -15,16 +15,27 @@ fn sell(edit shop: Game, offer: Offer) {
   shop.sell(offer.sign)
 }
 
-test "each best offer sells for what it says, and together they make the rent" {
-  // Of the million seeds that the program chooses from, the last two pay the least: just the rent.
-  var shop = Game(each(List.filled_by(20, seed => seed) + [335953, 701814]))
+// Takes the best sale each time, which has to pay what it says.
+fn best_takings(seed: Int) -> Int {
+  var shop = Game(seed)
   while best_offer(shop) is some(offer) {
     expected = shop.till + offer.pay
     sell(edit shop, offer)
     expect shop.till == expected
   }
 
-  expect shop.stock.sold.size == orders_per_game and shop.till >= rent
+  expect shop.stock.sold.size == orders_per_game
+  shop.till
+}
+
+// README.md gives this count.
+test "the best sale each time makes the rent on each of the first thousand seeds" {
+  set_time_limit(120s)
+  for seed in 0..1000 { expect best_takings(seed) >= rent }
+}
+
+test "the best sale each time can make just the rent, or miss it" {
+  expect best_takings(3698) == rent and best_takings(6716) == 960
 }
 
 test "no choice of customer, signs and word beats the best offer" (

@@ -74,8 +74,8 @@ fn heading(shop: Game) {
       run("   Scrap ", muted),
       run("{shop.stock.scrap.total()}"),
       run("   Till ", muted),
-      run("${shop.till}", if shop.till >= rent { good } else { money }),
-      run(" of ${rent} rent", muted),
+      run("${shop.till.with_commas()}", if shop.till >= rent { good } else { money }),
+      run(" of ${rent.with_commas()} rent", muted),
     ])
   })
 }
