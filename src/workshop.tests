@@ -138,3 +138,13 @@ test "the wall shows each letter as a taller one would" {
   shown = wall_of(player.press("123{letter.text}")).join("")
   expect shown.words().list() == tall.text().words().list()
 }
+
+test "a customer who comes back waits alone, and the arrows do nothing" {
+  var player = Player(3393)
+  expect player.press("123waistcoat\r").contains("Monsieur Yves: “WAISTCOAT!")
+  alone = player.press("\r{right_key}{right_key}1resort\r\r")
+  expect player.state.shop.stock.on_hand() == Word("SPA").tubes
+  expect counter_of(alone).size == 1 and counter_of(alone)[0].starts_with("▸ clothes: ")
+  expect player.press(each(left_key, right_key)) == alone
+  expect page_of(player.press("1?")).contains("│ CAP anorak ")
+}
