@@ -7,8 +7,8 @@ import ./tubes { Kind, Tubes }
 import ./widgets { centered, key_row, ledger, run }
 import ./word { Word }
 
-const famous_takings = 1250
-const legend_takings = 1400
+pub const famous_takings = 1250
+pub const legend_takings = 1400
 const signs_per_row = 4
 
 table Rank | sign: Str | story: Str {

@@ -1,6 +1,8 @@
 // The first screen, which Tab brings back: the rules, and what each letter is made of.
 import extra/term_ui as ui
 import extra/tui { Run }
+import ./counter { places }
+import ./ending { famous_takings, legend_takings }
 import ./game { orders_per_game, rent }
 import ./neon
 import ./palette { border, money, strong }
@@ -11,24 +13,40 @@ import ./widgets { centered, key_row, line, run }
 import ./word { Word }
 
 const alphabet = "ABCDEFGHIJKLMNOPQRSTUVWXYZ"
+const title_columns = 40
 const letters_per_row = 9
 const symbols_per_letter = 6
 
 pub fn show() {
-  title = Word("NEON")
-  ui.canvas((edit frame) => neon.paint_word(edit frame, title, title.tubes))
-  ui.text(
-    "There's no money for new glass. Take old signs apart, and spell each customer a word from"
-      + " their book. You have {orders_per_game} orders to make the ${rent.with_commas()} rent."
-  )
-  ui.label("")
-  earning(price_per_letter, "for each letter")
-  earning(tip_per_kind, "tip for each kind of tube that you use to the last one on the bench")
-  earning(anagram_bonus, "more for an anagram in glass, which leaves the bench bare")
-  ui.label("")
+  ui.row(height: :fill, gap: 1, () => {
+    title = Word("NEON")
+    ui.column(width: :fixed(title_columns), () => {
+      ui.canvas((edit frame) => neon.paint_word(edit frame, title, title.tubes))
+    })
+
+    ui.column(width: :fill, () => {
+      ui.spacer()
+      ui.text(
+        "There's no money for new glass. Take old signs apart, and spell a customer a word from"
+          + " their book. You have {orders_per_game} orders to make the ${rent.with_commas()} rent."
+          + " FAMOUS takes ${famous_takings.with_commas()}, and LEGEND"
+          + " ${legend_takings.with_commas()}."
+      )
+      ui.spacer()
+    })
+  })
+
+  rule("${price_per_letter}", "for each letter")
+  rule("${tip_per_kind}", "tip for each kind of tube that you use to the last one on the bench")
+  rule("${anagram_bonus}", "more for an anagram in glass, which leaves the bench bare")
+  rule(palette.star, "marks a customer with an anagram in reach. Choose them for a free clue.")
+  rule("←→", "choose among up to {places} customers, for free. Only the buyer trades in.")
+  rule("?", "marks the words that fit until the next sale, and costs its tip and bonus.")
   ui.text(
     "The drawer keeps {drawer_depth} leftovers of each kind, and the rack keeps your {rack_hooks}"
-      + " newest signs. The rest is scrap. A hint costs that order's tip and bonus."
+      + " newest signs. The rest is scrap. After a sale, anyone with no word in reach walks out,"
+      + " but may return. Then newcomers arrive, by words in reach and then by star. Someone"
+      + " you've served only comes back to an empty counter."
   )
   ui.panel("Letters", padding: (1, 0), border_style: border, () => {
     for letters in alphabet.bytes.chunks(letters_per_row) {
@@ -43,7 +61,7 @@ pub fn show() {
   key_row([("Enter", "to the shop"), ("Tab", "brings this page back")])
 }
 
-fn earning(dollars: Int, reason: Str) { line([run("  ${dollars} ", money), run(reason)]) }
+fn rule(symbol: Str, meaning: Str) { line([run("{symbol.pad_start(3)} ", money), run(meaning)]) }
 
 fn chart_entry(letter: word.Letter) -> List<Run> {
   needed = word.recipe(letter)

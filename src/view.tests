@@ -187,6 +187,15 @@ test "the help page gives the true prices" {
   expect screen.contains(each("$10 for each letter", "$10 tip for each kind", "$50 more for"))
 }
 
+test "the help page explains the counter, under a title of full size" {
+  var player = Player()
+  screen = player.press("\t")
+  expect screen.contains(each("★ marks a customer", "up to 3 customers", "until the next sale"))
+  expect screen.contains("walks") and screen.contains("comes back to an empty counter.")
+  expect ["$1,000 rent.", "$1,250", "$1,400"].all(amount => screen.contains(amount))
+  expect screen.lines().count(row => row.chars.any(part => is_braille(part))) == 6
+}
+
 test "Esc asks before it throws away a sale" {
   var player = Player()
   expect player.press("12bingo\r\r\x1b").contains("Shut the shop?")
