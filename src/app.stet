@@ -83,7 +83,9 @@ pub fn App.sell(edit self) {
   // A word that's refused costs nothing, and is still there to be mended.
   claim if not was.accepts(sign) { identical(self, App { ..old self, was_refused: true }) }
 
-  // The next order starts with no word and no hint, and with the stock that the sale left.
+  // The next order starts with no word, no hint and the leftmost customer chosen, and with the
+  // stock that the sale left.
+  claim if was.accepts(sign) { @shop.counter.chosen == 0 }
   claim if was.accepts(sign) { @typed.text == "" and not @shop.had_hint }
   claim if was.accepts(sign) and was.order() is some(filled) {
     @shop.stock.rack == rack_after_sale(was.stock, filled.trade_ins)

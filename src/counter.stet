@@ -3,6 +3,7 @@
 import random { Rng }
 import ./order { Order, can_serve, choose_theme, holds, is_next, nobody_may_come }
 import ./stock { Stock }
+import ./tubes { Tubes }
 import ./vocabulary { Vocabulary }
 import ./word { Word }
 
@@ -25,8 +26,66 @@ pub type Counter {
   claim every right in 0..@waiting.size {
     every left in 0..right { @waiting[left].theme.name != @waiting[right].theme.name }
   }
+  claim @arrivals <= 3 * @served.size + @waiting.size
+
+pub spec fn are_old_signs(words: Vocabulary, signs: [Word]) -> Bool {
+  signs.size > 0 and every sign in signs { words.old_signs.has(sign) }
+}
+
+// Whether the customer in this place had the best right to come, and brought what they should.
+spec fn Counter.is_arrival(self, words: Vocabulary, shop: Stock, place: Int) -> Bool {
+  if not 0 <= place < @waiting.size { return false }
+  is_third = (@arrivals - @waiting.size + place + 1) % 3 == 0
+  is_next(words.themes, shop, @served, @waiting[..place], @waiting[place].theme)
+    and are_old_signs(words, @waiting[place].trade_ins)
+    and @waiting[place].trade_ins.size == if is_third { 2 } else { 1 }
+}
+
+// Whether those who `stayed` are on the left, and the other places were filled one at a time.
+pub spec fn Counter.is_filled(self, words: Vocabulary, shop: Stock, stayed: [Order]) -> Bool {
+  stayed.size <= @waiting.size
+    and @waiting[..stayed.size] == stayed
+    and (every place in stayed.size..@waiting.size { @is_arrival(words, shop, place) })
+    and (@waiting.size == 3 or nobody_may_come(words.themes, shop, @served, @waiting))
+}
+
+spec fn Counter.others(self) -> [Order] {
+  if @chosen < @waiting.size { @waiting[..@chosen] + @waiting[@chosen + 1..] } else { [] }
+}
+
+// Whether this is the counter that should follow a sale at the one `before`.
+pub spec fn Counter.follows(self, before: Counter, words: Vocabulary, shop: Stock) -> Bool {
+  stayed = before.others().filter(each => can_serve(shop, each.theme))
+  @walked_out == before.others().filter(each => not can_serve(shop, each.theme))
+    and @is_filled(words, shop, stayed)
+    and @arrivals == before.arrivals + @waiting.size - stayed.size
+}
+
+// Whether everyone has a word in reach, and brings enough to serve the next customer.
+pub spec fn Counter.can_serve_all(self, words: Vocabulary, shop: Stock) -> Bool {
+  every each in @waiting {
+    can_serve(shop, each.theme)
+      and words.themes.has(each.theme)
+      and are_old_signs(words, each.trade_ins)
+  }
+}
+
+// Whether anyone who has come back is alone, and no new customer can be served.
+pub spec fn Counter.is_fair(self, words: Vocabulary, shop: Stock) -> Bool {
+  every each in @waiting {
+    if @served.has(each.theme.name) {
+      @waiting.size == 1
+        and every theme in words.themes { @served.has(theme.name) or not can_serve(shop, theme) }
+    }
+  }
+}
 
 pub fn Counter.new(words: Vocabulary, shop: Stock, rng: Rng) -> Counter {
+  proved require any sign in words.old_signs { holds(shop, sign.tubes) }
+  claim result.is_filled(words, shop, []) and result.arrivals == result.waiting.size > 0
+  claim result.can_serve_all(words, shop)
+  claim result.chosen == 0 and result.served.is_empty() and result.walked_out.is_empty()
+
   var opened = Counter { rng }
   opened.fill(words, shop)
   opened
@@ -45,6 +104,17 @@ pub fn Counter.choose(edit self, place: Size) {
 // The chosen customer has bought a sign, which left the shop with this stock.
 pub fn Counter.move_on(edit self, words: Vocabulary, shop: Stock) {
   require @chosen < @waiting.size
+  proved require any sign in words.old_signs { holds(shop, sign.tubes) }
+  proved require every each in @waiting {
+    words.themes.has(each.theme) and are_old_signs(words, each.trade_ins)
+  }
+
+  proved require @waiting.size == 1 or every each in @waiting { not @served.has(each.theme.name) }
+  claim never panics except [Tubes.plus]
+  claim @follows(old self, words, shop) and @chosen == 0
+  claim @served == old @served + [(old @waiting)[old @chosen].theme.name]
+  claim @waiting.size > 0 and @can_serve_all(words, shop)
+  claim @is_fair(words, shop)
 
   buyer = @waiting.remove(@chosen)
   @served.push(buyer.theme.name)
@@ -59,6 +129,8 @@ pub fn Counter.move_on(edit self, words: Vocabulary, shop: Stock) {
 // The chosen customer has bought the last sign, so nobody walks out or arrives.
 pub fn Counter.close(edit self) {
   require @chosen < @waiting.size
+  claim @served == old @served + [(old @waiting)[old @chosen].theme.name]
+  claim @waiting.is_empty() and @walked_out.is_empty() and @arrivals == old @arrivals
 
   @served.push(@waiting[@chosen].theme.name)
   @chosen = 0
@@ -72,7 +144,18 @@ fn trade_in_count(arrival: Int) -> Size {
 }
 
 fn Counter.fill(edit self, words: Vocabulary, shop: Stock) {
+  proved require every each in @waiting { not @served.has(each.theme.name) }
+  claim @is_filled(words, shop, old @waiting) and @is_fair(words, shop)
+  claim @arrivals == old @arrivals + @waiting.size - (old @waiting).size
+  claim @chosen == old @chosen and @served == old @served and @walked_out == old @walked_out
+
   while @waiting.size < places {
+    invariant (old @waiting).size <= @waiting.size
+      and @waiting[..(old @waiting).size] == old @waiting
+    invariant @is_fair(words, shop)
+    invariant @arrivals == old @arrivals + @waiting.size - (old @waiting).size
+    invariant every place in (old @waiting).size..@waiting.size { @is_arrival(words, shop, place) }
+
     theme = choose_theme(words.themes, shop, @served, @waiting, edit @rng) else return
     @arrivals += 1
     trade_ins = @rng.sample(words.old_signs, trade_in_count(@arrivals))

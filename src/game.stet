@@ -1,8 +1,9 @@
 // The rules of a game: twelve orders in which to make the rent.
 import random
+import ./anagram { find_clue, has_anagram }
 import ./catalog { built_in }
 import ./counter { Counter }
-import ./order { Order, can_serve, holds }
+import ./order { Order, holds }
 import ./quote { Quote }
 import ./stock { OldSign, Stock }
 import ./tubes { Kind, Tubes }
@@ -24,10 +25,9 @@ pub type Game {
   // Until the twelfth sale someone is waiting.
   claim @counter.waiting.is_empty() == (@stock.sold.size >= 12)
   // Everyone waiting has a word that can be built from what's in the shop now.
-  claim every each in @counter.waiting { can_serve(@stock, each.theme) }
-  // Each customer brings enough to serve the next one.
-  claim every each in @counter.waiting { are_old_signs(built_in, each.trade_ins) }
-  claim every each in @counter.waiting { built_in.themes.has(each.theme) }
+  claim @counter.can_serve_all(built_in, @stock)
+  // A customer only comes back if no new one can be served, and then waits alone.
+  claim @counter.is_fair(built_in, @stock)
   claim @counter.served.size == @stock.sold.size
   // No sale costs money, or pays more than nine letters, four tips and the bonus.
   claim 0 <= @till <= 180 * @stock.sold.size
@@ -40,12 +40,9 @@ pub type Game {
       and @till == old @till
       and @counter.waiting == old @counter.waiting
       and @counter.served == old @counter.served
+      and @counter.arrivals == old @counter.arrivals
       and (@had_hint or not old @had_hint)
   }
-
-spec fn are_old_signs(words: Vocabulary, signs: [Word]) -> Bool {
-  signs.size > 0 and every sign in signs { words.old_signs.has(sign) }
-}
 
 spec fn fits_bench(shop: Stock, sign: Word) -> Bool {
   every kind in Kind.all { sign.tubes.count(kind) <= shop.loose(kind) }
@@ -124,6 +121,10 @@ pub fn Game.new(seed: Int) -> Game {
   claim result.stock.drawer == Tubes {} and result.stock.scrap == Tubes {}
   claim result.stock.sold.is_empty() and result.counter.served.is_empty()
 
+  // The first customers arrive as any others do, and the leftmost is chosen.
+  claim result.counter.is_filled(built_in, result.stock, []) and result.counter.chosen == 0
+  claim result.counter.arrivals == result.counter.waiting.size
+
   var rng = random.new(seed), shop = Stock()
   take_in_all(edit shop, rng.sample(built_in.old_signs, opening_signs))
   Game { stock: shop, counter: Counter(built_in, shop, rng) }
@@ -143,6 +144,7 @@ pub fn Game.choose(edit self, place: Size) {
 pub fn Game.set_apart(edit self, hook: Size, is_apart: Bool) {
   require hook < @stock.rack.size
   claim @stock.rack.size == (old @stock.rack).size
+  claim every theme: Theme { has_anagram(@stock, theme) == has_anagram(old @stock, theme) }
   claim @stock.rack[hook] == OldSign { ..(old @stock.rack)[hook], is_apart }
   claim every other in 0..@stock.rack.size {
     other == hook or @stock.rack[other] == (old @stock.rack)[other]
@@ -161,7 +163,7 @@ pub fn Game.take_hint(edit self) {
 }
 
 pub fn Game.quote_for(self, sign: Word) -> Quote {
-  claim result.total() == @pay_for(sign)
+  claim result.total() == @pay_for(sign) and result.bonus == @bonus_for(sign)
 
   Quote(sign, @stock.bench(), @had_hint)
 }
@@ -171,8 +173,41 @@ spec fn Game.pay_for(self, sign: Word) -> Int {
   if @had_hint { return 10 * sign.text.size }
 
   used_up = Kind.all.count(kind => 0 < sign.tubes.count(kind) == @stock.loose(kind))
-  is_bare = every kind in Kind.all { sign.tubes.count(kind) == @stock.loose(kind) }
-  10 * sign.text.size + 10 * used_up + if is_bare { 50 } else { 0 }
+  10 * sign.text.size + 10 * used_up + @bonus_for(sign)
+}
+
+spec fn Game.bonus_for(self, sign: Word) -> Int {
+  if not @had_hint and @stock.is_bared_by(sign) { 50 } else { 0 }
+}
+
+// Nobody without a star can pay the bonus.
+pub proof fn star_is_never_missing(shop: Game, sign: Word) {
+  require shop.accepts(sign)
+  claim if shop.order() is some(chosen) and shop.bonus_for(sign) > 0 {
+    has_anagram(shop.stock, chosen.theme)
+  }
+
+  if shop.order() is some(chosen) {
+    anagram.clue_matches_bench(shop.stock, chosen.theme)
+    prove any each in chosen.theme.words { each.tubes == sign.tubes }
+    prove if shop.stock.is_bared_by(sign) {
+      any each in chosen.theme.words { shop.stock.is_bared_by(each) }
+    }
+  }
+}
+
+// With no hint, following a clue earns the bonus, with a word as long as the clue says.
+pub proof fn star_never_lies(shop: Game) {
+  require not shop.had_hint
+  claim if shop.order() is some(chosen)
+      and find_clue(shop.stock, chosen.theme) is some(clue)
+      and clue.is_followed(shop.stock) {
+    any sign in chosen.theme.words {
+      sign.text.size == clue.letters and shop.accepts(sign) and shop.bonus_for(sign) == 50
+    }
+  }
+
+  if shop.order() is some(chosen) { anagram.clue_matches_bench(shop.stock, chosen.theme) }
 }
 
 pub fn Game.refusal(self, sign: Word) -> Refusal? {
@@ -207,6 +242,13 @@ pub fn Game.sell(edit self, sign: Word) {
   claim if succeeds { not @had_hint }
   claim if succeeds and (old self).order() is some(waiting) {
     @counter.served == old @counter.served + [waiting.theme.name]
+  }
+
+  // Those with no word in reach walk out, and the places fill, until the twelfth sale.
+  claim if succeeds { @counter.chosen == 0 }
+  claim if succeeds and @stock.sold.size < 12 { @counter.follows(old @counter, built_in, @stock) }
+  claim if succeeds and @stock.sold.size >= 12 {
+    @counter.walked_out.is_empty() and @counter.arrivals == old @counter.arrivals
   }
 
   // The only glass that comes in is the buyer's trade-ins.
@@ -248,6 +290,8 @@ pub fn Game.sell(edit self, sign: Word) {
   } else {
     @counter.close()
   }
+
+  prove @counter.served == old @counter.served + [filled.theme.name]
 }
 
 // What a sale would scrap: leftovers with no room in the drawer, and signs with none on the rack.

@@ -1,6 +1,6 @@
 // Who comes in next.
 import random { Rng }
-import ./anagram { has_star }
+import ./anagram { has_anagram, has_star }
 import ./stock { Stock }
 import ./tubes { Tubes }
 import ./vocabulary { Theme }
@@ -36,10 +36,25 @@ pub fn choose_theme(
   rng.shuffle(edit shuffled)
 
   candidates = shuffled.filter(theme => is_candidate(theme, available, served, waiting))
-  candidates.max_by(theme => {
-    in_reach = theme.words.count(each => available.covers(each.tubes))
-    (not served.has(theme.name), min(in_reach, fair_choice), has_star(shop, theme))
-  })
+  best: read Theme? = candidates.max_by(theme => priority(shop, served, theme))
+  prove every theme in themes {
+    if may_come(shop, served, waiting, theme) { candidates.has(theme) }
+  }
+
+  prove if best is some(found) {
+    every theme in candidates { not comes_before(shop, served, theme, found) }
+  }
+
+  best
+}
+
+fn priority(shop: Stock, served: [Text], theme: Theme) -> (Bool, Int, Bool) {
+  claim result.0 == not served.has(theme.name) and result.1 == min(choices(shop, theme), 6)
+  claim result.2 == has_anagram(shop, theme)
+
+  available = shop.on_hand()
+  in_reach = theme.words.count(each => available.covers(each.tubes))
+  (not served.has(theme.name), min(in_reach, fair_choice), has_star(shop, theme))
 }
 
 fn is_candidate(theme: Theme, available: Tubes, served: [Text], waiting: [Order]) -> Bool {
@@ -76,10 +91,11 @@ pub spec fn is_next(
   }
 }
 
-// A new customer comes first, and then one with more words in reach, counting up to six.
+// A new customer comes first, then one with more words in reach, up to six, and then a star.
 spec fn comes_before(shop: Stock, served: [Text], one: Theme, other: Theme) -> Bool {
   if served.has(one.name) != served.has(other.name) { return served.has(other.name) }
-  min(choices(shop, one), 6) > min(choices(shop, other), 6)
+  lead = min(choices(shop, one), 6) - min(choices(shop, other), 6)
+  lead > 0 or (lead == 0 and has_anagram(shop, one) and not has_anagram(shop, other))
 }
 
 pub spec fn can_serve(shop: Stock, theme: Theme) -> Bool {

@@ -86,6 +86,11 @@ pub spec fn Stock.loose(self, kind: Kind) -> Int {
   @held(kind) - @whole_signs().sum(sign => sign.word.tubes.count(kind))
 }
 
+// Whether the sign takes every tube on the bench, and no others.
+pub spec fn Stock.is_bared_by(self, sign: Word) -> Bool {
+  every kind in Kind.all { sign.tubes.count(kind) == @loose(kind) }
+}
+
 pub spec fn Stock.whole_signs(self) -> [OldSign] { @rack.filter(sign => not sign.is_apart) }
 
 // The leftovers that the drawer has no room for.
