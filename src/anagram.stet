@@ -100,19 +100,10 @@ pub fn find_clue(shop: Stock, theme: Theme) -> Clue? {
   })
 
   best: read Clue? = clues.min_by(clue => (-clue.letters, clue.hooks.size, clue.hooks[..]))
-  prove every clue in clues { best is some(found) and found.letters >= clue.letters }
   prove every bench in all {
     every each in theme.words {
       if each.tubes == bench.tubes {
         any clue in clues { clue.letters == each.text.size }
-      }
-    }
-  }
-
-  prove every choice: Choice {
-    every each in theme.words {
-      if makes(shop, choice, each.tubes) {
-        any bench in all { each.tubes == bench.tubes }
       }
     }
   }
@@ -152,10 +143,6 @@ pub proof fn clue_matches_bench(shop: Stock, theme: Theme) {
 
   prove every kind: Kind { shop.loose(kind) == offered(shop, signs_apart(shop), kind) } by {
     bench_is_a_choice(shop, kind)
-  }
-
-  prove every each in theme.words {
-    shop.is_bared_by(each) == makes(shop, signs_apart(shop), each.tubes)
   }
 }
 

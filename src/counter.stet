@@ -92,7 +92,11 @@ pub fn Counter.new(words: Vocabulary, shop: Stock, rng: Rng) -> Counter {
 }
 
 // The chosen customer's order, or none once the shop has closed.
-pub fn Counter.order(self) -> read Order? { @waiting.get(@chosen) }
+pub fn Counter.order(self) -> read Order? {
+  claim if @waiting.is_empty() { result is none } else { result == @waiting[@chosen] }
+
+  @waiting.get(@chosen)
+}
 
 pub fn Counter.choose(edit self, place: Size) {
   require place < @waiting.size
@@ -150,10 +154,7 @@ fn Counter.fill(edit self, words: Vocabulary, shop: Stock) {
   claim @chosen == old @chosen and @served == old @served and @walked_out == old @walked_out
 
   while @waiting.size < places {
-    invariant (old @waiting).size <= @waiting.size
-      and @waiting[..(old @waiting).size] == old @waiting
     invariant @is_fair(words, shop)
-    invariant @arrivals == old @arrivals + @waiting.size - (old @waiting).size
     invariant every place in (old @waiting).size..@waiting.size { @is_arrival(words, shop, place) }
 
     theme = choose_theme(words.themes, shop, @served, @waiting, edit @rng) else return

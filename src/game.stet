@@ -190,9 +190,6 @@ pub proof fn star_is_never_missing(shop: Game, sign: Word) {
   if shop.order() is some(chosen) {
     anagram.clue_matches_bench(shop.stock, chosen.theme)
     prove any each in chosen.theme.words { each.tubes == sign.tubes }
-    prove if shop.stock.is_bared_by(sign) {
-      any each in chosen.theme.words { shop.stock.is_bared_by(each) }
-    }
   }
 }
 
@@ -281,6 +278,8 @@ pub fn Game.sell(edit self, sign: Word) {
   if @refusal(sign) is some(reason) { fail reason }
   filled = copy @order() else panic("a closed shop refuses every word")
 
+  // This step keeps the proof of the till's limit quick.
+  prove @pay_for(sign) <= 180
   @till += @quote_for(sign).total()
   @stock.build(sign) catch _ { panic("a word that's short is refused") }
   take_in_all(edit @stock, filled.trade_ins)
