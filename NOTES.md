@@ -33,6 +33,7 @@
 - A seed fixes the opening signs, and what its nth arrival brings: two signs for every third, and
   otherwise one. So someone who walks out and arrives again brings the trade-ins of their new turn.
 - A sale uses up every sign that's apart, even one whose tubes the word didn't need.
+- At 80 columns the bench draws up to 19 tubes of a kind. A longer row ends in "…", beside its count.
 - No old sign is in any book, so none can be sold again as it is.
 - A hint lasts until the next sale, and costs its tip and bonus, whoever buys.
 - After a hint, the words that fit come first in the book. The book goes back to its top whenever

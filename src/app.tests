@@ -172,7 +172,7 @@ fn Model.check_counter(self, screen: Str, chosen: Order) {
   })
 
   expect says(screen, "{chosen.theme.customer}: “{chosen.theme.request}”")
-  expect clue_of(screen) == @clue(chosen.theme) and not screen.contains("…")
+  expect clue_of(screen) == @clue(chosen.theme)
 }
 
 // The word may be any of the theme's, whether or not it fits.
@@ -194,6 +194,8 @@ fn Model.check_workshop(self, screen: Str, plan: Plan, waiting: Order, had_hint:
     )
   }
 
+  // Nothing is cut off, except that the bench has room to draw only 19 tubes of a kind.
+  expect screen.count("…") == Kind.all.count(kind => tally(bench).count(kind) > 19)
   expect says(screen, "{plan.sign.text}_ {@verdict(plan, waiting, had_hint)}")
 }
 

@@ -148,3 +148,8 @@ test "a customer who comes back waits alone, and the arrows do nothing" {
   expect player.press(each(left_key, right_key)) == alone
   expect page_of(player.press("1?")).contains("│ CAP anorak ")
 }
+
+test "a row of tubes that's too long to draw still gives its count" {
+  var player = Player(749)
+  expect player.press("123").contains("diagonals   0/21 {palette.symbol(:diagonal).repeat(18)}…│")
+}
