@@ -1,8 +1,9 @@
 # Notes
 
 ## Open questions
-- Which are "the lowest hook numbers", 1 and 4 or 2 and 3? Here a clue compares the lowest hook
-  first, and then the next, so 1 and 4 win.
+- What should `*` do when someone who's waiting has no word without the drawer? The ticket has it
+  always sweep, with nobody leaving, but that would break rule 5 and could leave no sale to make. So
+  just that sweep is refused. Should they walk out instead, or may they wait with no word?
 
 ## Rules that must always hold
 1. No tube vanishes or comes from nowhere: each is in stock, in a sign or recorded as scrap.
@@ -12,19 +13,28 @@
 4. A word that's refused costs me nothing.
 5. I'm never stuck: until the twelfth sale someone is always waiting, nobody waits twice over, and
    everyone waiting has a word that I can build now, counting the signs that are still whole.
-6. My leftovers and the buyer's trade-ins are there for the next order. Only what has no room is
-   scrapped.
+6. My leftovers and the buyer's trade-ins are there for the next order. Only what has no room, or
+   what I sweep out, is scrapped.
 7. The screen doesn't lie: a tube lights up exactly when I have it, and I'm paid what was quoted.
 8. A star never lies and is never missing: with no hint, following its clue can earn the anagram
    bonus, and nobody without one can pay it.
 9. Choosing a customer, an arrival or a walk-out never moves a tube or a dollar.
+10. A sweep moves only the drawer's tubes, and each one that it moves is recorded as scrap.
+11. A sweep never changes the till, an old sign, who's waiting or what they'll trade in.
 
 ## Other rules
 - The shop opens with three old signs and an empty drawer.
 - Up to three customers wait, in order of arrival. Choosing one is free, and keeps the typed word and
   the signs that are apart. Each order starts with the leftmost chosen.
-- A clue is for the longest anagram, then the fewest signs, then the lowest hook numbers. Taking signs
-  apart or taking a hint changes no star or clue.
+- A clue is for the longest anagram, then the fewest signs, then the lowest hook numbers, so 1 and 4
+  come before 2 and 3. Taking signs apart or taking a hint changes no star or clue, but a sweep may.
+- In the workshop, `*` sweeps the whole drawer into the scrap, for free and for good. It keeps the
+  typed word, the signs that are apart, any hint and the chosen customer.
+- A sweep that would leave anyone waiting with no word in reach changes nothing, and the screen names
+  the leftmost of them.
+- What `*` did is shown in place of the bottom row of keys until the next key, whatever that is.
+- A receipt's "Scrapped" leaves out swept tubes, and its ledger counts them. Its best sale is from the
+  stock at the sale, with no further sweeping.
 - After a sale, anyone with no word in reach walks out with their trade-ins, and still counts as new.
   Then the empty places fill. After the twelfth sale, nobody walks out or arrives.
 - Arrivals come one at a time, from those who aren't waiting and have a word in reach. Someone already
