@@ -16,6 +16,9 @@ const opening_signs = 3
 
 pub type Refusal = closed | off_theme | short_of(Tubes)
 
+// What came of trying to sweep out the drawer.
+pub type Sweep = swept(count: Int) | empty | needed_by(customer: Text)
+
 pub type Game {
   pub readonly stock: Stock,
   pub readonly counter: Counter,
@@ -31,11 +34,13 @@ pub type Game {
   claim @counter.served.size == @stock.sold.size
   // No sale costs money, or pays more than nine letters, four tips and the bonus.
   claim 0 <= @till <= 180 * @stock.sold.size
-  // Only a sale moves glass or money, changes who's waiting or lifts the cost of a hint.
+  // Only a sale or a sweep changes the drawer or the scrap.
+  claim every method except [sell, sweep] {
+    @stock.drawer == old @stock.drawer and @stock.scrap == old @stock.scrap
+  }
+  // Only a sale trades glass, moves money, changes who's waiting or lifts the cost of a hint.
   claim every method except [sell] {
     @stock.received == old @stock.received
-      and @stock.drawer == old @stock.drawer
-      and @stock.scrap == old @stock.scrap
       and @stock.sold == old @stock.sold
       and @till == old @till
       and @counter.waiting == old @counter.waiting
@@ -160,6 +165,55 @@ pub fn Game.take_hint(edit self) {
   claim identical(self, Game { ..old self, had_hint: true })
 
   @had_hint = true
+}
+
+// Whether the old signs, all taken apart, would be short of tubes for every word in the book.
+spec fn needs_drawer(shop: Stock, theme: Theme) -> Bool {
+  every each in theme.words {
+    any kind in Kind.all {
+      each.tubes.count(kind) > shop.rack.sum(sign => sign.word.tubes.count(kind))
+    }
+  }
+}
+
+// Sweeps the drawer into the scrap, unless that would leave someone waiting with no word in reach.
+pub fn Game.sweep(edit self) -> Sweep {
+  spec was = old @stock
+  spec is_needed = (old @counter.waiting).any(each => needs_drawer(was, each.theme))
+
+  // The till, the counter, the hint and the signs all stay.
+  claim identical(self, Game { ..old self, stock: @stock })
+  claim @stock.rack == was.rack and @stock.sold == was.sold and @stock.received == was.received
+
+  // Either all of the drawer is recorded as scrap, or nothing moves.
+  claim if result is :swept(_) {
+    every kind: Kind {
+      @stock.drawer.count(kind) == 0
+        and @stock.scrap.count(kind) == was.scrap.count(kind) + was.drawer.count(kind)
+    }
+  } else {
+    identical(self, old self)
+  }
+
+  // It's only refused for someone who needs the drawer, and what it reports is true.
+  claim match result {
+    :swept(count) => count == was.drawer.total() > 0 and not is_needed
+    :empty => was.drawer == Tubes {}
+    :needed_by(customer) => any each in @counter.waiting {
+      each.theme.customer == customer and needs_drawer(was, each.theme)
+    }
+  }
+
+  count = @stock.drawer.total()
+  if count == 0 { return :empty }
+
+  in_signs = @stock.on_hand().beyond(@stock.drawer)
+  if @counter.waiting.first_where(each => not each.theme.is_within_reach(in_signs)) is some(stuck) {
+    return :needed_by(stuck.theme.customer)
+  }
+
+  @stock.sweep()
+  :swept(count)
 }
 
 pub fn Game.quote_for(self, sign: Word) -> Quote {

@@ -95,3 +95,29 @@ test "a seed keeps its opening signs and its trade-ins" (picks: [u8; 12]) {
   expect Game(seed).stock.rack.map(sign => sign.word.text).join(" ") == rack
   expect trade_ins_in(seed, picks)[..12].join(" ") == brought
 }
+
+fn after_wasteful_sale(seed: Int, sign: Str) -> Game {
+  var game = Game(seed)
+  game.take_all_apart()
+  game.sell(Word(sign))
+  game
+}
+
+test "a sweep may leave a customer just one word, from a sign that's still whole" {
+  var game = after_wasteful_sale(1, "ACE")
+  expect game.sweep() == :swept(12) and game.sweep() == :empty
+  game.take_all_apart()
+  expect game.accepted_words().size == 1
+}
+
+// With seed 17, all three need it, so a sweep would leave no sale to make.
+test "a sweep is refused if anyone needs the drawer, whoever is chosen" {
+  (seed, sign, customer) =
+    each((17, "ANORAK", "Madame Zora"), (4, "ABROAD", "Mr. Pluvio"), (19, "HARBOR", "Auntie Bao"))
+
+  var game = after_wasteful_sale(seed, sign)
+  game.choose(each(0..3))
+  before = game
+  expect game.sweep() == :needed_by(customer)
+  expect game.stock == before.stock and game.counter.waiting == before.counter.waiting
+}

@@ -123,6 +123,17 @@ pub fn Stock.take_in(edit self, sign: Word) {
   @received = @received.plus(sign.tubes)
 }
 
+// Empties the drawer into the scrap.
+pub fn Stock.sweep(edit self) {
+  claim identical(self, Stock { ..old self, drawer: Tubes {}, scrap: @scrap })
+  claim every kind: Kind {
+    @scrap.count(kind) == (old @scrap).count(kind) + (old @drawer).count(kind)
+  }
+
+  @scrap = @scrap.plus(@drawer)
+  @drawer = Tubes {}
+}
+
 // Builds a sign from the bench, which uses up the old signs that are apart.
 pub fn Stock.build(edit self, sign: Word) {
   claim succeeds == (old self).bench().covers(sign.tubes)

@@ -44,3 +44,13 @@ test "a fifth sign pushes the oldest into the scrap" {
   stock = stock_of(["BAR", "INN", "SPA", "GAS", "PUB"])
   expect stock.rack_words() == ["INN", "SPA", "GAS", "PUB"] and stock.scrap == Word("BAR").tubes
 }
+
+test "a sweep scraps the drawer, and not a sign that's apart" {
+  var stock = stock_of(["SHOES", "BAR"])
+  stock.set_apart(0, true)
+  stock.build(Word("I"))
+  stock.set_apart(0, true)
+  stock.sweep()
+  expect stock.drawer == Tubes {} and stock.scrap == Tubes { long: 2, short: 4, curve: 6 }
+  expect stock.bench() == Word("BAR").tubes
+}
