@@ -2,7 +2,9 @@
 import random { Rng }
 import ./catalog { built_in }
 import ./palette
-import ./players { Player, clue_of, counter_of, left_key, page_of, right_key, wall_of, wall_with }
+import ./players {
+  Player, clue_of, counter_of, drawer_of, left_key, page_of, right_key, wall_of, wall_with,
+}
 import ./vocabulary { Theme }
 
 // The model keeps a list with an item for each tube, and uses none of the game's arithmetic.
@@ -164,6 +166,10 @@ fn Model.clue(self, theme: Theme) -> Text {
   "Anagram: {letters} letters from {source}"
 }
 
+fn in_symbols(pile: Tubes) -> Text {
+  Kind.all.map(kind => "{pile.count(kind)}{palette.symbol(kind)}").join(" ")
+}
+
 fn Model.check_counter(self, screen: Str, chosen: Order) {
   expect counter_of(screen) == @waiting.map(each => {
     pointer = if each == chosen { "▸ " } else { "" }
@@ -173,6 +179,7 @@ fn Model.check_counter(self, screen: Str, chosen: Order) {
 
   expect says(screen, "{chosen.theme.customer}: “{chosen.theme.request}”")
   expect clue_of(screen) == @clue(chosen.theme)
+  expect drawer_of(screen) == in_symbols(tally(@drawer))
 }
 
 // The word may be any of the theme's, whether or not it fits.
@@ -180,9 +187,8 @@ fn Model.check_workshop(self, screen: Str, plan: Plan, waiting: Order, had_hint:
   @check_counter(screen, waiting)
   expect says(screen, @heading())
   for hook, sign in @rack {
-    counts = Kind.all.map(kind => "{sign.tubes.count(kind)}{palette.symbol(kind)}").join(" ")
     status = if plan.apart.has(hook) { "apart →" } else { "whole" }
-    expect says(screen, "{hook + 1} {sign.text} {counts} {status}")
+    expect says(screen, "{hook + 1} {sign.text} {in_symbols(sign.tubes)} {status}")
   }
 
   bench = @bench(plan.apart)

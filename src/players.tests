@@ -39,7 +39,13 @@ pub fn counter_of(screen: Str) -> List<Text> {
   columns.map(rows => rows.join(": ")).filter(column => column != ": ")
 }
 
-pub fn clue_of(screen: Str) -> Text { screen.lines()[4].trim() }
+pub fn clue_of(screen: Str) -> Text { screen.lines()[4].cut_text("Drawer").0.trim() }
+
+// The drawer's four counts, each with its kind's symbol.
+pub fn drawer_of(screen: Str) -> Text {
+  counts = screen.lines()[4].cut_text("Drawer").1 else panic("the workshop shows the drawer")
+  counts.words().list()[..4].join(" ")
+}
 
 // The words in the book, on a screen of 80 by 24.
 pub fn page_of(screen: Str) -> Text { screen.lines()[19..22].join("\n") }

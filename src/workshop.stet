@@ -87,10 +87,13 @@ fn counter(shop: Game) {
   })
 }
 
-// The clue's row is blank for a customer with no star, so that choosing doesn't move the wall.
+// There's no row to spare at 80 by 24, so the drawer shares the clue's.
 fn customer(shop: Stock, waiting: Order) {
   line([run("{waiting.theme.customer}: ", accent), run("“{waiting.theme.request}”")])
-  ui.label(find_clue(shop, waiting.theme)?.in_words(shop) else "", style: money)
+  ui.row(gap: 1, () => {
+    ui.label(find_clue(shop, waiting.theme)?.in_words(shop) else "", style: money, width: :fill)
+    line([run("Drawer", muted)] + tube_counts(shop.drawer))
+  })
 }
 
 // Until something is typed, the wall shows the signs that are apart, or else the oldest one, unlit.

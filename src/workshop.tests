@@ -1,5 +1,8 @@
 // With seed 1, the shop has TAILOR, SALON and BARBER.
-import ./players { Player, clue_of, counter_of, left_key, page_of, right_key, wall_of, wall_with }
+import ./catalog { built_in }
+import ./players {
+  Player, clue_of, counter_of, drawer_of, left_key, page_of, right_key, wall_of, wall_with,
+}
 
 test "only the signs that are apart light the typed word" {
   (keys, glass) = each(("", ""), ("1", "TAILOR"), ("2", "SALON"), ("12", "TAILORSALON"), ("11", ""))
@@ -152,4 +155,24 @@ test "a customer who comes back waits alone, and the arrows do nothing" {
 test "a row of tubes that's too long to draw still gives its count" {
   var player = Player(749)
   expect player.press("123").contains("diagonals   0/21 {palette.symbol(:diagonal).repeat(18)}…│")
+}
+
+test "the drawer shows its own tubes, whichever signs are apart" {
+  var player = Player()
+  apart = each("", "3", "123")
+  expect drawer_of(player.press(apart)) == "0┃ 0╸ 0\u{2571} 0("
+  expect drawer_of(player.press("{apart}2ski\r\r{apart}")) == "1┃ 2╸ 1\u{2571} 2("
+}
+
+// The longest list of old signs that have no more than this many tubes, each followed by " + ".
+fn longest_list(most: Int) -> Int {
+  signs = built_in.old_signs.filter(sign => sign.tubes.total() <= most)
+  signs.map(sign => sign.text.size + 3 + longest_list(most - sign.tubes.total())).max() else 0
+}
+
+test "the drawer leaves room for any clue" {
+  var player = Player()
+  most = built_in.themes.flat_map(theme => theme.words.map(sign => sign.tubes.total())).max()
+  longest = " Anagram: 9 letters from ".size + longest_list(most else panic("there are words")) - 3
+  expect longest < player.press("").lines()[4].cut_text("Drawer").0.size
 }
