@@ -1,5 +1,5 @@
 // The state of the interface, and what the player can do to it.
-import ./game { Game, rack_after_sale }
+import ./game { Game, Sweep, rack_after_sale }
 import ./offer { Offer, best_offer }
 import ./order { Order }
 import ./quote { Quote }
@@ -22,6 +22,8 @@ pub data App {
   typed: Word = Word(""),
   // Whether Enter was refused, and nothing has changed since.
   was_refused: Bool = false,
+  // What came of a sweep, until the next key.
+  last_sweep: Sweep? = none,
   // The sale that was just made, until the player moves on.
   receipt: Receipt? = none,
   shows_help: Bool = true,
@@ -74,6 +76,16 @@ pub fn App.choose_neighbor(edit self, step: Int) {
   if not 0 <= place < @shop.counter.waiting.size { return }
   @shop.choose(place)
   @was_refused = false
+}
+
+pub fn App.sweep(edit self) {
+  // Sweeping is free, and keeps the word, the signs that are apart, the hint and the customer.
+  claim @typed == old @typed and @shop.stock.rack == old @shop.stock.rack
+  claim @shop.till == old @shop.till and @shop.had_hint == old @shop.had_hint
+  claim identical(@shop.counter, old @shop.counter)
+
+  @last_sweep = @shop.sweep()
+  if @last_sweep is some(:swept(_)) { @was_refused = false }
 }
 
 pub fn App.sell(edit self) {

@@ -37,6 +37,7 @@ pub fn show(edit state: App) {
 // Returns false for a key that means nothing on this screen.
 fn handle(edit state: App, event: Event) -> Bool {
   if state.is_confirming_quit { return false }
+  if event is :key(_, _) { state.last_sweep = none }
 
   match event {
     :key(:tab, _) => state.shows_help = not state.shows_help

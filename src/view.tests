@@ -227,6 +227,17 @@ test "no key reaches the shop through the help page or the quit dialog" {
   expect not player.state.shop.had_hint and player.state.shop.counter.chosen == 0
 }
 
+test "* does nothing on the receipt, the help page or the quit dialog" {
+  var player = Player()
+  for keys in ["2ski\r", "\r\t", "\t\x1b"] { expect player.press(keys) == player.press("*") }
+  expect player.press("n").contains("Scrap 0 ") and player.state.shop.stock.drawer.total() == 6
+}
+
+test "* does nothing at the ending" {
+  var player = Player()
+  expect player.finish(false) == player.press("*") and player.state.shop.stock.drawer.total() > 0
+}
+
 test "a whole game can be played at any size" {
   var player = Player(2, each((1, 1), (20, 5), (60, 18), (200, 60)))
   _ = player.press("\t")
@@ -250,7 +261,7 @@ fn expect_as_much(roomy: Str, standard: Str) {
 
 test "nothing is cut off at 80 by 24, and a larger screen shows as much" {
   var standard = Player(), roomy = Player(1, each((81, 25), (80, 50), (132, 24), (200, 60)))
-  for keys in ["\t", "\t", "1?", "bingo", "2", "\r"] {
+  for keys in ["\t", "\t", "1?", "bingo", "2", "\r", "\r", "*"] {
     expect_as_much(roomy.press(keys), standard.press(keys))
   }
 
@@ -261,7 +272,7 @@ test "nothing is cut off at 80 by 24, and a larger screen shows as much" {
 
 test "no keys lose a tube or leave the customer without a word" (seed: Int, choices: [u8; 30]) {
   arrows: List<Str> = ["\x1b[B", left_key, right_key]
-  keys = ["1", "2", "3", "4", "\r", "\r", " ", "?", "q", "\x7f", "\t"] + arrows
+  keys = ["1", "2", "3", "4", "\r", "\r", " ", "?", "*", "q", "\x7f", "\t"] + arrows
   var player = Player(seed, (40, 16))
   for choice in choices {
     waiting = player.state.shop.order() else return
@@ -271,7 +282,7 @@ test "no keys lose a tube or leave the customer without a word" (seed: Int, choi
     typed = if choice % 5 == 0 {
       " {fitting[choice % fitting.size].text}\r"
     } else {
-      "{keys[choice % keys.size]}"
+      "{keys[(choice / 5) % keys.size]}"
     }
 
     _ = player.press(typed)

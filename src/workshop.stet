@@ -4,7 +4,7 @@ import extra/tui { Event, Frame, Run }
 import ./anagram { find_clue, has_star }
 import ./app { App }
 import ./book
-import ./game { Game }
+import ./game { Game, Sweep }
 import ./neon
 import ./order { Order }
 import ./palette { accent, bad, border, good, money, muted, plain, strong }
@@ -31,6 +31,7 @@ pub fn handle(edit state: App, event: Event) -> Bool {
     :key(:backspace, _) | :key(:char('h'), :ctrl) => state.delete_letter()
     :key(:char(' '), :plain) | :key(:char('u'), :ctrl) => state.clear_word()
     :key(:char('?'), _) => state.shop.take_hint()
+    :key(:char('*'), :plain | :shift) => state.sweep()
     :key(:escape, _) if not state.typed.text.is_empty() => state.clear_word()
     :key(:enter, _) => state.sell()
     else => return false
@@ -52,6 +53,8 @@ pub fn show(state: App, waiting: Order, rows: Size) {
   })
 
   book.show(state.shop, waiting.theme, state.typed.text, (rows - rows_without_book).clamp(3, 10))
+  if state.last_sweep is some(outcome) { return centered([sweep_report(outcome)]) }
+
   key_row([
     ("1-4", "signs"),
     ("Enter", "sell"),
@@ -61,6 +64,14 @@ pub fn show(state: App, waiting: Order, rows: Size) {
     ("Tab", "help"),
     ("Esc", "quit"),
   ])
+}
+
+fn sweep_report(outcome: Sweep) -> Run {
+  match outcome {
+    :swept(count) => run("Swept {count.with_noun("tube", "tubes")} into the scrap.", good)
+    :empty => run("The drawer is empty.", strong)
+    :needed_by(name) => run("Not swept: {name} would have no word in reach.", bad)
+  }
 }
 
 // A column for each customer, with their theme and any star above their trade-ins.
@@ -93,6 +104,7 @@ fn customer(shop: Stock, waiting: Order) {
   ui.row(gap: 1, () => {
     ui.label(find_clue(shop, waiting.theme)?.in_words(shop) else "", style: money, width: :fill)
     line([run("Drawer", muted)] + tube_counts(shop.drawer))
+    line([run(" *", strong), run(" sweep", muted)])
   })
 }
 

@@ -176,3 +176,101 @@ test "the drawer leaves room for any clue" {
   longest = " Anagram: 9 letters from ".size + longest_list(most else panic("there are words")) - 3
   expect longest < player.press("").lines()[4].cut_text("Drawer").0.size
 }
+
+// Pia has bought SKI, which left six tubes in the drawer. The rack is TAILOR, BARBER and SALE.
+fn after_ski() -> Player {
+  var player = Player()
+  _ = player.press("2ski\r\r")
+  player
+}
+
+test "a sweep brings one star and changes another's clue, and a second finds nothing" {
+  var player = after_ski()
+  expect counter_of(player.press(""))
+    == ["▸ magic: BAR", "music: HOTEL and RADIO", "colors ★: ARCADE"]
+  expect player.clue_for("Indigo Joe") == "Anagram: 7 letters from TAILOR"
+
+  swept = player.press("{left_key}{left_key}*")
+  expect swept.contains("Swept 6 tubes into the scrap.") and swept.contains("Scrap 6   Till $30 ")
+  expect counter_of(swept) == ["▸ magic ★: BAR", "music: HOTEL and RADIO", "colors ★: ARCADE"]
+  expect clue_of(swept) == "Anagram: 8 letters from BARBER"
+  expect drawer_of(swept) == "0┃ 0╸ 0\u{2571} 0(" and swept.contains("* sweep")
+  expect player.clue_for("Indigo Joe") == "Anagram: 4 letters from SALE"
+
+  again = player.press("*")
+  expect again.contains("The drawer is empty.") and again.contains("Scrap 6 ")
+}
+
+test "swept tubes are in the receipt's ledger, but not in what its sale scrapped" {
+  var player = after_ski()
+  slip = player.press("*2cauldron\r")
+  expect slip.contains("Paid       $80 + $40 tip + $50 anagram bonus")
+  expect slip.contains("Scrapped   nothing")
+  expect slip.contains("64 tubes taken in = 33 in stock + 25 sold + 6 scrap")
+}
+
+// What the bench has of each kind, on a screen of 80 by 24.
+fn bench_of(screen: Str) -> List<Int> {
+  screen.lines()[13..17].filter_map(row => row.cut('/').1?.cut(' ').0.to_int())
+}
+
+test "the bench and the quote follow a sweep, which keeps the word and the signs that are apart" {
+  var player = after_ski()
+  before = player.press("3luck")
+  expect bench_of(before) == [3, 7, 3, 4] and drawer_of(before) == "1┃ 2╸ 1\u{2571} 2("
+  expect before.contains("LUCK_ sells for $40, and scraps 1 tube\n")
+
+  swept = player.press("*")
+  expect bench_of(swept) == [2, 5, 2, 2] and swept.lines()[15].contains("apart →")
+  expect swept.contains("LUCK_ sells for $40 + $30 tip\n") and swept.contains("Swept 6 tubes")
+
+  refused = player.press(" fate\r")
+  expect refused.contains("FATE_ lacks 1 long bar, 2 short bars.") and refused.contains("Sold 1/12")
+}
+
+test "a sweep keeps the customer and the hint, and the best sale is from the swept stock" {
+  var player = after_ski()
+  swept = player.press("{right_key}{right_key}?*")
+  expect swept.contains("Indigo Joe: ") and swept.contains("those in CAPITALS fit")
+
+  slip = player.press("3jade\r")
+  expect slip.contains("Paid       $40  ")
+  expect slip.contains("Best sale  CAULDRON from BARBER, to Madame Zora, for $170")
+}
+
+test "a sweep can take every star away" {
+  var player = Player()
+  expect player.press("3judo\r\r").contains("Scrap 2 ")
+  expect player.clue_for("Madame Zora") == "Anagram: 4 letters from the drawer alone"
+  expect player.clue_for("Auntie Bao") == "Anagram: 7 letters from SALON"
+
+  swept = player.press("*")
+  expect swept.contains("Swept 8 tubes") and swept.contains("Scrap 10 ")
+  expect not swept.contains("★") and clue_of(swept) == ""
+}
+
+test "a sweep that would leave no sale to make says why, and changes nothing else" {
+  var player = Player(17)
+  before = player.press("123anorak\r\r")
+  refused = player.press("*")
+  expect refused.lines()[..23] == before.lines()[..23]
+  expect refused.contains("Not swept: Madame Zora would have no word in reach.")
+}
+
+test "a sweep's message stays until the next key, even one that does nothing" {
+  var player = after_ski()
+  (keys, message) = each(("*", "Swept 6 tubes"), ("**", "The drawer is empty."))
+  _ = player.press(keys)
+  player.session.advance(10m)
+  player.session.resize((100, 30))
+  expect player.press("").contains(message)
+
+  next = player.press(each("a", "1", "9", "-", "\r", left_key, "\x1b[A", "\x1b[B", "\t\t", "\x1bn"))
+  expect not next.contains(message) and next.contains("Esc quit")
+}
+
+test "a refusal is forgotten when tubes are swept, but not when the drawer is empty" {
+  var player = after_ski()
+  expect player.press("3luc\r*").contains("LUC_ Keep typing.")
+  expect player.press("\r*").contains("LUC_ isn't in the book")
+}

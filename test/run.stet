@@ -35,6 +35,8 @@ fn main() {
   wait_for(terminal, edit screen, "apart →")
   terminal.add("2bingo\r".bytes)
   wait_for(terminal, edit screen, "Till $50")
+  terminal.add("\r*".bytes)
+  wait_for(terminal, edit screen, "Swept 11 tubes into the scrap.")
   terminal.add("\x1b".bytes)
   wait_for(terminal, edit screen, "Shut the shop?")
   terminal.add("y".bytes)
