@@ -104,6 +104,20 @@ fn Model.after_sale(self, plan: Plan, filled: Order, had_hint: Bool) -> Model {
   Model { rack, drawer, scrap, till, served, waiting, gone, arrivals: @arrivals }
 }
 
+// Returns what the screen should say.
+fn Model.sweep(edit self) -> Text {
+  if @drawer.is_empty() { return "The drawer is empty." }
+  for each in @waiting {
+    if fitting(each.theme, pieces(@rack)).is_empty() {
+      return "Not swept: {each.theme.customer} would have no word in reach."
+    }
+  }
+
+  swept = replace(edit @drawer, [])
+  @scrap += swept
+  "Swept {swept.size} {if swept.size == 1 { "tube" } else { "tubes" }} into the scrap."
+}
+
 // Whether a row of the screen, or of one of its panels, says just this, whatever its spacing.
 fn says(screen: Str, text: Str) -> Bool {
   screen.replace("│", "\n").lines().any(row => row.words().list() == text.words().list())
@@ -205,6 +219,25 @@ fn Model.check_workshop(self, screen: Str, plan: Plan, waiting: Order, had_hint:
   expect says(screen, "{plan.sign.text}_ {@verdict(plan, waiting, had_hint)}")
 }
 
+// Sweeps with any customer, signs and word, and then puts those back. Returns the screen's message.
+fn Model.check_sweep(edit self, edit player: Player, edit rng: Rng) -> Text {
+  place = rng.below(@waiting.size)
+  chosen = copy @waiting[place]
+  plan = Plan {
+    customer: chosen.theme.customer,
+    apart: List.filled_by(@rack.size, hook => hook).filter(_ => rng.below(2) == 0),
+    sign: chosen.theme.words[rng.below(chosen.theme.words.size)],
+  }
+
+  hooks = plan.apart.map(hook => "{hook + 1}").join("")
+  screen = player.press("{right_key.repeat(place)}{hooks}{plan.sign.text}*")
+  report = @sweep()
+  expect says(screen, report)
+  @check_workshop(screen, plan, chosen, false)
+  expect not says(player.press(" {hooks}{left_key.repeat(place)}"), report)
+  report
+}
+
 fn Model.heading(self) -> Text {
   till = @till.with_commas()
   "SECONDHAND NEON Sold {@served.size}/12 Scrap {@scrap.size} Till ${till} of $1,000 rent"
@@ -280,15 +313,27 @@ type Rarity =
   | walk_out
   | vacancy
   | thirteenth_arrival
+  | one_tube_swept
+  | twelfth_order_swept
+  | nothing_to_sweep
+  | sweep_refused
 
-// Returns the rarer things that happened in the game.
-fn play(seed: Int, habit: Habit) -> Set<Rarity> {
+// `sweeps` says in which orders to press *. Returns the rarer things that happened in the game.
+fn play(seed: Int, habit: Habit, sweeps: [Bool; 12] = [false; 12]) -> Set<Rarity> {
   var player = Player(seed), rng = random.new(seed), seen = Set<Rarity>()
   var model = Model { rack: player.state.shop.stock.rack.map(sign => sign.word) }
   var taken_in = pieces(model.rack).size, street = List<Word>()
-  for _ in 0..12 {
+  for is_sweeping in sweeps {
     model.admit(player.state.shop.counter.waiting)
     model.check_counter(player.press(""), model.waiting[0])
+    if is_sweeping {
+      report = model.check_sweep(edit player, edit rng)
+      if report.starts_with("Swept 1 ") { seen.add(:one_tube_swept) }
+      if report.starts_with("Swept") and model.served.size == 11 { seen.add(:twelfth_order_swept) }
+      if report.contains("empty") { seen.add(:nothing_to_sweep) }
+      if report.starts_with("Not swept") { seen.add(:sweep_refused) }
+    }
+
     plans = model.waiting.flat_map(each => model.plans(each.theme))
     plan = model.choose(plans, habit, edit rng)
     place =
@@ -345,11 +390,17 @@ fn play(seed: Int, habit: Habit) -> Set<Rarity> {
   seen
 }
 
-test "every screen of a game agrees with a plain model" (seed: Int, habit: Habit) {
+test "every screen of a game agrees with a plain model" (
+  seed: Int,
+  habit: Habit,
+  sweeps: [Bool; 12],
+) {
   set_time_limit(120s)
-  _ = play(seed, habit)
+  _ = play(seed, habit, sweeps)
 }
 
 test "the games that are checked against the model reach the rare cases" {
-  expect play(1, :greedy).union(play(1, :hoarder)).union(play(372, :greedy)) == Set.of(Rarity.all)
+  unswept = play(1, :greedy).union(play(1, :hoarder)).union(play(372, :greedy))
+  swept = play(1, :greedy, [true; 12]).union(play(1, :careless, [true; 12]))
+  expect unswept.union(swept) == Set.of(Rarity.all)
 }

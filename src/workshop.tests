@@ -274,3 +274,10 @@ test "a refusal is forgotten when tubes are swept, but not when the drawer is em
   expect player.press("3luc\r*").contains("LUC_ Keep typing.")
   expect player.press("\r*").contains("LUC_ isn't in the book")
 }
+
+test "the book's marks follow a sweep" {
+  var player = after_ski()
+  expect page_of(player.press("3?")).contains(" FATE ")
+  page = page_of(player.press("*"))
+  expect page.contains(" LUCK ") and page.contains(" fate ")
+}
