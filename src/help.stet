@@ -36,12 +36,17 @@ pub fn show() {
     })
   })
 
-  rule("${price_per_letter}", "for each letter")
-  rule("${tip_per_kind}", "tip for each kind of tube that you use to the last one on the bench")
+  line([
+    run("${price_per_letter}", money),
+    run(" for each letter, and a "),
+    run("${tip_per_kind}", money),
+    run(" tip for each kind of tube used up on the bench"),
+  ])
   rule("${anagram_bonus}", "more for an anagram in glass, which leaves the bench bare")
   rule(palette.star, "marks a customer with an anagram in reach. Choose them for a free clue.")
   rule("←→", "choose among up to {places} customers, for free. Only the buyer trades in.")
   rule("?", "marks the words that fit until the next sale, and costs its tip and bonus.")
+  rule("*", "sweeps the drawer into the scrap, unless that leaves a customer no word.")
   ui.text(
     "The drawer keeps {drawer_depth} leftovers of each kind, and the rack keeps your {rack_hooks}"
       + " newest signs. The rest is scrap. After a sale, anyone with no word in reach walks out,"

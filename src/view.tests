@@ -187,11 +187,12 @@ test "the help page gives the true prices" {
   expect screen.contains(each("$10 for each letter", "$10 tip for each kind", "$50 more for"))
 }
 
-test "the help page explains the counter, under a title of full size" {
+test "the help page explains the counter and the sweep, under a title of full size" {
   var player = Player()
   screen = player.press("\t")
   expect screen.contains(each("★ marks a customer", "up to 3 customers", "until the next sale"))
   expect screen.contains("walks") and screen.contains("comes back to an empty counter.")
+  expect screen.contains("* sweeps the drawer into the scrap")
   expect ["$1,000 rent.", "$1,250", "$1,400"].all(amount => screen.contains(amount))
   expect screen.lines().count(row => row.chars.any(part => is_braille(part))) == 6
 }
