@@ -24,12 +24,18 @@ sign for $130, and the receipt says whether anything would have paid more.
 | Enter | Sell the word to the chosen customer |
 | Space | Clear the word |
 | ? | Mark the words that fit the bench, in the book of whoever is chosen, until the next sale. It costs that sale's tip and bonus, whoever buys |
+| `*` | Sweep the drawer into the scrap |
 | Tab | Show the rules, and what each letter is made of |
 | Esc | Clear the word, or quit if there's none |
 
 A sign pays $10 a letter, a $10 tip for each kind of tube that it uses to the last one on the bench,
 and $50 more if it leaves the bench bare. The drawer keeps three leftovers of each kind, and the
 rack keeps your four newest signs. The rest is scrap, so take apart only what you need.
+
+**Sweeping.** The drawer's tubes are counted above the sign, on the right. They're always on the bench,
+where they can spoil a tip or an anagram, and `*` throws them all out. That's free, asks no question
+and can't be taken back, and a star may come or go. It's refused if anyone who's waiting would be left
+with no word that you could build from your old signs.
 
 ## The counter
 Up to three customers wait, left to right in order of arrival, each with a theme and trade-ins. The
@@ -49,8 +55,8 @@ More words in reach come first, counting up to six, and then a star. The seed se
 you've served only comes if the counter would otherwise be empty, so a place may stay vacant. Every
 third arrival brings two signs. After the twelfth sale, nobody walks out or arrives.
 
-**The rent.** Taking the receipt's best sale each time makes it on 9,997 of the 10,000 seeds from 0 to
-9,999. It misses on 6650, 6716 and 8687.
+**The rent.** Taking the receipt's best sale each time, and never sweeping, makes it on 9,997 of the
+10,000 seeds from 0 to 9,999. It misses on 6650, 6716 and 8687.
 
 ## What's proved
 The numbers are those of the rules in NOTES.md.
@@ -78,6 +84,11 @@ The numbers are those of the rules in NOTES.md.
    drawing the star beside the right customer are only tested.
 9. Choosing a customer changes nothing in the stock, the till, the hint or the typed word, nor who's
    waiting. Walk-outs and arrivals only happen in a sale, which moves just what 2, 6 and 7 say.
+10. A sweep empties the drawer, and the scrap grows by just those tubes, kind by kind. It goes through
+    exactly when the drawer has a tube and everyone waiting has a word that the old signs alone can
+    build. Otherwise nothing in the shop changes.
+11. A sweep changes nothing in the till, the old signs, who's waiting or their trade-ins, nor the typed
+    word, which signs are apart, the hint or who's chosen.
 
 These are proved too:
 - A hint costs the next sale's tip and bonus, whoever buys and whichever signs you then take apart,
@@ -98,10 +109,11 @@ keys and the screen.
 ## What's only tested
 - **The keys and all that's drawn.** src/app.tests plays whole games by their keys at 80 by 24, beside
   a plain model of the shop. It compares the counter with its stars and clues, the book and its marks,
-  the lit tubes, the rack, the bench, the quote, the receipt with its best sale and walk-outs, and the
-  ending. Other tests cover scrolling, the help page, quitting, and the forms in which terminals send a
-  key. On one seed, a larger screen is checked to show the same text. On a smaller one, tests only show
-  that a game can be played through.
+  the lit tubes, the rack, the drawer, the bench, the quote, a sweep's message, the receipt with its
+  best sale and walk-outs, and the ending. Other tests cover scrolling, the help page, quitting, that
+  `*` only works in the workshop, and the forms in which terminals send a key. On one seed, a larger
+  screen is checked to show the same text. On a smaller one, tests only show that a game can be played
+  through.
 - **The letters and the words.** Each letter is drawn with the tubes that it costs, no old sign is in
   a book, and no two themes have the same name.
 - **Seeds.** One repeats its game, and its nth arrival brings the same trade-ins however it's played.
