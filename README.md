@@ -59,7 +59,8 @@ third arrival brings two signs. After the twelfth sale, nobody walks out or arri
 10,000 seeds from 0 to 9,999. It misses on 6650, 6716 and 8687.
 
 ## What's proved
-The numbers are those of the rules in NOTES.md.
+The proofs are about the shop itself. That each key does the right thing, and that the screen shows
+the shop truly, is only tested. The numbers are those of the rules in NOTES.md.
 
 1. Every tube that has come in is in the drawer, in an old sign, in a sold sign or recorded as scrap.
 2. The shop opens with three whole signs and no other glass. After that, glass only comes in at a
@@ -73,15 +74,14 @@ The numbers are those of the rules in NOTES.md.
    that each can spell some word, and that no word is too long to type.
 6. After a sale, the drawer has the leftovers, up to three of each kind. The rack has the four newest
    of the whole signs and the trade-ins, in order. The scrap grows by just the rest.
-7. A sale adds just its quote to the till, at the prices above, and scraps just what was worked out
-   beforehand. The receipt is given those same amounts. Of the strokes that the painter is handed, it
-   marks as many of each kind as lit as it's told there's glass for. Handing it the right word and the
-   bench, and putting any of this on the screen, is only tested.
+7. A sale pays just what was quoted, at the prices above, and scraps just the tubes that the quote
+   said it would. The receipt records those same amounts. For the lit tubes, only the counting is
+   proved: no more of a kind light up than there's glass for, and no fewer while the word needs them.
+   That it counts from your word and your bench is only tested.
 8. A customer has a star and a clue exactly when the drawer and some choice of old signs make an
    anagram in their book, whichever signs are apart. With no hint and just the clue's signs apart, a
-   word of the clue's length sells with the bonus, and no anagram in that book is longer. Nobody without
-   a star pays the bonus. Which of several equally long anagrams the clue is for, its wording, and
-   drawing the star beside the right customer are only tested.
+   word of the clue's length sells with the bonus, and no anagram in reach is longer. Nobody without
+   a star pays the bonus. Which of several equally long anagrams the clue is for is only tested.
 9. Choosing a customer changes nothing in the stock, the till, the hint or the typed word, nor who's
    waiting. Walk-outs and arrivals only happen in a sale, which moves just what 2, 6 and 7 say.
 10. A sweep empties the drawer, and the scrap grows by just those tubes, kind by kind. It goes through
@@ -98,15 +98,14 @@ These are proved too:
 - On opening day and after those sales, each arrival is one whom the rules above put first, and a
   place only stays vacant if nobody may come. Every third arrival brings two signs, and the others
   bring one.
-- A customer only comes back if no new one can be served, and then waits alone.
+- Someone you've already served only comes back if no new customer can be served, and then waits
+  alone.
 - The till never goes below $0, or above $180 for each sign sold.
-- Selling a word or refusing it never panics, short of a count of 2^56 tubes. That doesn't cover
-  making the receipt.
-
-The other proofs cover calls that return, and don't rule out a panic. All of them stop short of the
-keys and the screen.
+- Selling a word or refusing it never crashes, short of a count of 2^56 tubes. No proof rules out a
+  crash anywhere else, such as in making the receipt.
 
 ## What's only tested
+- **The receipt's best sale,** and that nothing would have paid more.
 - **The keys and all that's drawn.** src/app.tests plays whole games by their keys at 80 by 24, beside
   a plain model of the shop. It compares the counter with its stars and clues, the book and its marks,
   the lit tubes, the rack, the drawer, the bench, the quote, a sweep's message, the receipt with its
