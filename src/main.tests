@@ -2,6 +2,7 @@
 import sockets { FakeSignals }
 import system { FakeEnv, FakeLog, FakeStdin, FakeStdout }
 import unix { FakeTerminal }
+import extra/tui { Color, Frame, Pane, Run }
 
 with Env = FakeEnv.new(),
   Log = FakeLog.new(),
@@ -35,4 +36,92 @@ test "the terminal is put back after SIGTERM" {
 test "it says so if there's no terminal" {
   Terminal.attached = false
   expect main() == 1 and Log.lines.any(line => line.contains("can't use the terminal"))
+}
+
+const ctrl_c = "\x03"
+const frame_start = "\x1b[?2026h"
+const frame_end = "\x1b[?2026l"
+
+// Runs main, with time for any flight to end between one lot of keys and the next.
+fn play(keys: [Text]) -> u8 {
+  run_as_written()
+  for at, typed in keys { Stdin.after(2s * (at + 1), typed) }
+  main()
+}
+
+// Every frame that a terminal of this type shows, as these keys are pressed.
+fn frames_on(term: Str, seed: Int, keys: [Text]) -> List<Frame> {
+  Env.vars["TERM"] = term
+  Env.arguments = ["{seed}"]
+  _ = play(keys + [ctrl_c])
+
+  var pane = Pane.new(80, 24, 0), frames = List<Frame>()
+  output = Stdout.out.utf8_lossy()
+  for drawing in output.split_text(frame_start).list()[1..] {
+    _ = pane.push(drawing.cut_text(frame_end).0)
+    frames.push(pane.frame(0))
+  }
+
+  frames
+}
+
+fn screen_on(term: Str, keys: [Text]) -> List<List<Run>> {
+  frames = frames_on(term, 1, keys)
+  frames[frames.size - 1].runs()
+}
+
+// The text's own color, and its background.
+fn colors_of(screen: [List<Run>], text: Str) -> (Color, Color) {
+  runs = screen.flat_map(row => row)
+  found = runs.first_where(run => run.text.contains(text)) else panic("{text} isn't shown")
+  (found.style.color, found.style.background)
+}
+
+const gray = Color.numbered(8)
+const red = Color.numbered(9)
+const green = Color.numbered(10)
+const yellow = Color.numbered(11)
+const cyan = Color.numbered(14)
+
+test "with 16 colors, the quiet text and the borders are gray on black" {
+  screen = screen_on(each("xterm", "screen", "linux"), ["\r2?"])
+  for text in ["of $1,000 rent", "HOTEL and RADIO", "╭", "archery"] {
+    expect colors_of(screen, text) == (gray, :black)
+  }
+
+  expect colors_of(screen, "DARTS PUCK SKI") == (green, :black)
+}
+
+test "with 16 colors, NEON is on black, and so is a sale all through its flight" {
+  frames = frames_on("xterm", 1, ["\r3judo\r"])
+  expect frames.size > 40
+  for frame in frames {
+    expect frame.runs().all(row => row.all(run => run.style.background is :black))
+  }
+}
+
+test "with 16 colors, lit tubes are in four colors and dark ones are gray" {
+  wall = screen_on("xterm", ["\r2?mahjong"])[5..11].flat_map(row => row)
+  tubes = wall.filter(run => not run.text.is_blank())
+  expect Set.of(tubes.map(run => run.style.color)) == Set.of([red, yellow, green, cyan, gray])
+  expect wall.all(run => run.style.background is :black)
+}
+
+test "with 256 colors or more, a sign glows and the quiet colors keep their tint" {
+  (colorterm, muted, border) = each(
+    ("", Color.numbered(246), Color.numbered(97)),
+    ("truecolor", Color.rgb(145, 135, 160), Color.rgb(115, 95, 155)),
+  )
+
+  Env.vars["COLORTERM"] = colorterm
+  screen = screen_on("xterm-256color", ["\r3judo\r"])
+  expect colors_of(screen, "Paid").0 == muted and colors_of(screen, "╭").0 == border
+  expect colors_of(screen, "⣿").1 != colors_of(screen, "Paid").1
+}
+
+test "NO_COLOR leaves out every color, even gray" {
+  Env.vars["NO_COLOR"] = "1"
+  for row in screen_on("xterm", ["\r2?mahjong"]) {
+    expect row.all(run => run.style.color is :usual and run.style.background is :usual)
+  }
 }
