@@ -3,6 +3,7 @@ import sockets { FakeSignals }
 import system { FakeEnv, FakeLog, FakeStdin, FakeStdout }
 import unix { FakeTerminal }
 import extra/tui { Color, Frame, Pane, Run }
+import ./game { Game, orders_per_game }
 
 with Env = FakeEnv.new(),
   Log = FakeLog.new(),
@@ -123,5 +124,54 @@ test "NO_COLOR leaves out every color, even gray" {
   Env.vars["NO_COLOR"] = "1"
   for row in screen_on("xterm", ["\r2?mahjong"]) {
     expect row.all(run => run.style.color is :usual and run.style.background is :usual)
+  }
+}
+
+// For each order of a game, the keys that sweep, take every sign apart and type a word that sells.
+fn sales_of(seed: Int) -> List<Text> {
+  var shop = Game(seed), sales = List<Text>()
+  for _ in 0..orders_per_game {
+    _ = shop.sweep()
+    for hook in 0..shop.stock.rack.size { shop.set_apart(hook, true) }
+    waiting = shop.order() else panic("the game ended early")
+    sign = waiting.theme.words.first_where(each => shop.refusal(each) is none)
+      else panic("the player is stuck")
+    shop.sell(sign)
+    sales.push("*1234{sign.text}")
+  }
+
+  sales
+}
+
+fn expect_legible(run: Run) {
+  white = Color.numbered(15)
+  if run.style.background is :usual {
+    // The quit dialog is on the terminal's own background, which may be light.
+    expect [Color.usual, gray].has(run.style.color)
+  } else {
+    expect run.style.background == :black
+    expect [gray, red, green, yellow, cyan, white].has(run.style.color)
+  }
+
+  if run.text.contains("─") or run.text.contains("│") { expect run.style.color == gray }
+}
+
+test "with 16 colors, every frame of a game is bright or gray on black, with gray borders" (
+  seed: Int,
+) {
+  set_time_limit(120s)
+
+  // The help page, a refusal, a sweep, a hint and a word with dark tubes.
+  detours: List<Text> = ["\t", "\t", "\r", "*", "?", "quizwomb", " "]
+  var keys: List<Text> = ["\r"]
+  for sale in sales_of(seed) { keys += detours + [sale, "\r", "\x1b", "n", "\r"] }
+
+  frames = frames_on("xterm", seed, keys)
+  for title in ["Letters", "Old signs", "Receipt", "Shut the shop?", "Your street"] {
+    expect frames.any(frame => frame.text().contains(title))
+  }
+
+  for frame in frames {
+    for run in frame.runs().flat_map(row => row) { expect_legible(run) }
   }
 }
