@@ -21,6 +21,7 @@
 9. Choosing a customer, an arrival or a walk-out never moves a tube or a dollar.
 10. A sweep moves only the drawer's tubes, and each one that it moves is recorded as scrap.
 11. A sweep never changes the till, an old sign, who's waiting or what they'll trade in.
+12. With 16 colors, no text or tube is dark blue on black, or on a background of its own hue.
 
 ## Other rules
 - The shop opens with three old signs and an empty drawer.
@@ -44,6 +45,8 @@
   otherwise one. So someone who walks out and arrives again brings the trade-ins of their new turn.
 - A sale uses up every sign that's apart, even one whose tubes the word didn't need.
 - At 80 columns the bench draws up to 19 tubes of a kind. A longer row ends in "…", beside its count.
+- With 16 colors, quiet text, dark tubes and all borders are gray, even the quit dialog's, and the wall
+  is plain black, with no glow. The four kinds of tube have four different colors.
 - No old sign is in any book, so none can be sold again as it is.
 - A hint lasts until the next sale, and costs its tip and bonus, whoever buys.
 - After a hint, the words that fit come first in the book. The book goes back to its top whenever

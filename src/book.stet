@@ -15,7 +15,7 @@ pub fn show(shop: Game, theme: Theme, typed: Str, rows: Size) {
   note = if shop.had_hint { ", and those in CAPITALS fit the bench" } else { "" }
   title = "Book of {theme.name}: {listed.size.with_noun("word", "words")}{note}"
   page = entries(shop, listed)
-  ui.panel(title, height: :fixed(rows), padding: (1, 0), border_style: border, () => {
+  ui.panel(title, height: :fixed(rows), padding: (1, 0), border_style: border(), () => {
     // The list is named after what it says, so any change to that starts it from its top again.
     ui.scroll(page.map(entry => entry.text).join(""), () => ui.styled_text(page))
   })
@@ -28,5 +28,5 @@ fn entries(shop: Game, words: [Word]) -> List<Run> {
   fitting = words.filter(each => shop.refusal(each) is none)
   others = words.filter(each => shop.refusal(each) is not none)
   fitting.map(each => run("{each.text} ", good))
-    + others.map(each => run("{each.text.lower_ascii()} ", muted))
+    + others.map(each => run("{each.text.lower_ascii()} ", muted()))
 }

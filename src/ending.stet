@@ -38,10 +38,10 @@ pub fn show(shop: Game, seed: Int) {
       "Your street",
       gap: 1,
       padding: (0, 1),
-      border_style: border,
+      border_style: border(),
       () => street(shop.stock.sold),
     )
-    centered([run("{ledger(shop.stock)}. Seed {seed}.", muted)])
+    centered([run("{ledger(shop.stock)}. Seed {seed}.", muted())])
     key_row([("N", "new game"), ("R", "replay this seed"), ("Esc", "quit")])
   })
 }

@@ -53,7 +53,7 @@ pub fn show() {
       + " but may return. Then newcomers arrive, by words in reach and then by star. Someone"
       + " you've served only comes back to an empty counter."
   )
-  ui.panel("Letters", padding: (1, 0), border_style: border, () => {
+  ui.panel("Letters", padding: (1, 0), border_style: border(), () => {
     for letters in alphabet.bytes.chunks(letters_per_row) {
       line(letters.flat_map(each => chart_entry(each)))
     }

@@ -7,6 +7,7 @@ import screen_io { ScreenIo }
 import terminal
 import extra/term_ui as ui
 import ./app { App }
+import ./palette { Colors, TerminalColors }
 import ./view
 
 // Secondhand Neon: an anagram game played with the strokes of letters.
@@ -22,13 +23,14 @@ const fresh_seeds = 1_000_000
 // How long the program has to finish after a signal such as SIGTERM.
 const time_to_stop = 5s
 
-const keys_only = ui.Options { uses_mouse: false, uses_alt: false }
-
 // Takes over the terminal, runs the view until it ends, and then puts the terminal back.
 fn run_on_screen(edit app: App) -> ui.Ending {
+  colors = TerminalColors { support: terminal.palette(:output) }
+  theme = with Colors = colors { palette.theme() }
+  options = ui.Options { theme, uses_mouse: false, uses_alt: false }
   (ending, received) = terminal.full_screen(time_to_stop, screen => with ScreenIo = screen.io() {
-    ui.run(edit app, keys_only, (edit draft, edit provider) => with ui.View = edit provider {
-      view.show(edit draft)
+    ui.run(edit app, options, (edit draft, edit provider) => with ui.View = edit provider {
+      with Colors = colors { view.show(edit draft) }
     })
   })
 

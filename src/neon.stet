@@ -106,6 +106,8 @@ fn Wall.mark(edit self, x: Int, y: Int, gas: Rgb?) {
 }
 
 fn Wall.glow(self, column: Int, row: Int) -> Rgb {
+  if palette.Colors.are_sixteen() { return palette.night }
+
   var shade = palette.night
   for down in -1..=1 {
     for right in -2..=2 {

@@ -32,7 +32,7 @@ pub fn show(sold: Receipt, shop: Game) {
   sign = sold.sale.sign
   line([run("{sold.order.theme.customer}: ", accent), run("“{sign.text}! {thanks(sold.quote)}”")])
   ui.canvas((edit frame) => paint_sale(edit frame, sold))
-  ui.panel("Receipt", padding: (1, 0), border_style: border, () => {
+  ui.panel("Receipt", padding: (1, 0), border_style: border(), () => {
     entry("Paid", payment(sold.quote))
     entry("Made from", [run(sources(sold.sale.taken_apart))])
     entry("In drawer", [run(shop.stock.drawer.in_words())])
@@ -54,7 +54,7 @@ pub fn show(sold: Receipt, shop: Game) {
 // A best sale from three or four signs can take a second row.
 fn entry(label: Str, runs: List<Run>) {
   ui.row(() => {
-    ui.label(label, style: muted, width: :fixed(11))
+    ui.label(label, style: muted(), width: :fixed(11))
     ui.styled_text(runs, width: :fill)
   })
 }

@@ -70,13 +70,13 @@ fn heading(shop: Game) {
     line([run("SECONDHAND NEON", accent)])
     ui.spacer()
     line([
-      run("Sold ", muted),
+      run("Sold ", muted()),
       run("{shop.stock.sold.size}/{orders_per_game}"),
-      run("   Scrap ", muted),
+      run("   Scrap ", muted()),
       run("{shop.stock.scrap.total()}"),
-      run("   Till ", muted),
+      run("   Till ", muted()),
       run("${shop.till.with_commas()}", if shop.till >= rent { good } else { money }),
-      run(" of ${rent.with_commas()} rent", muted),
+      run(" of ${rent.with_commas()} rent", muted()),
     ])
   })
 }

@@ -16,7 +16,7 @@ pub fn key_row(keys: [(Str, Str)]) {
   var runs = List<Run>()
   for (key, action) in keys {
     gap = if runs.is_empty() { "" } else { "  " }
-    runs += [run("{gap}{key}", palette.strong), run(" {action}", palette.muted)]
+    runs += [run("{gap}{key}", palette.strong), run(" {action}", palette.muted())]
   }
 
   centered(runs)

@@ -46,8 +46,8 @@ pub fn show(state: App, waiting: Order, rows: Size) {
   ui.canvas((edit frame) => paint_wall(edit frame, state.typed, state.shop.stock))
   centered(verdict(state, waiting))
   ui.row(height: :fixed(6), () => {
-    ui.panel("Old signs", width: :fill, border_style: border, () => rack(state.shop.stock))
-    ui.panel("Bench: need/have", width: :fill, border_style: border, () => {
+    ui.panel("Old signs", width: :fill, border_style: border(), () => rack(state.shop.stock))
+    ui.panel("Bench: need/have", width: :fill, border_style: border(), () => {
       for kind in Kind.all { bench_row(state.shop, state.typed, kind) }
     })
   })
@@ -78,8 +78,8 @@ fn sweep_report(outcome: Sweep) -> Run {
 fn counter(shop: Game) {
   ui.row(() => {
     ui.column(width: :fixed(label_columns), () => {
-      line([run("←→", strong), run(" choose", muted)])
-      line([run("Trades in", muted)])
+      line([run("←→", strong), run(" choose", muted())])
+      line([run("Trades in", muted())])
     })
 
     for place, waiting in shop.counter.waiting {
@@ -92,7 +92,7 @@ fn counter(shop: Game) {
       signs = waiting.trade_ins.map(sign => sign.text).join(" and ")
       ui.column(width: :fixed(columns_per_customer), () => {
         line([name, star])
-        line([run("  {signs}", if is_chosen { plain } else { muted })])
+        line([run("  {signs}", if is_chosen { plain } else { muted() })])
       })
     }
   })
@@ -103,8 +103,8 @@ fn customer(shop: Stock, waiting: Order) {
   line([run("{waiting.theme.customer}: ", accent), run("“{waiting.theme.request}”")])
   ui.row(gap: 1, () => {
     ui.label(find_clue(shop, waiting.theme)?.in_words(shop) else "", style: money, width: :fill)
-    line([run("Drawer", muted)] + tube_counts(shop.drawer))
-    line([run(" *", strong), run(" sweep", muted)])
+    line([run("Drawer", muted())] + tube_counts(shop.drawer))
+    line([run(" *", strong), run(" sweep", muted())])
   })
 }
 
@@ -136,7 +136,7 @@ fn verdict(state: App, waiting: Order) -> List<Run> {
   } else if missing.total() > 0 {
     [run("lacks {missing.in_words()}.", bad)]
   } else {
-    [run("Keep typing.", muted)]
+    [run("Keep typing.", muted())]
   }
 
   [run("{sign.text}_ ", strong)] + remark
@@ -146,7 +146,7 @@ fn terms(shop: Game, sign: Word) -> List<Run> {
   var runs = [run("sells for ", good)] + payment(shop.quote_for(sign))
   scrapped = shop.scrap_from(sign).total()
   if scrapped > 0 {
-    runs.push(run(", and scraps {scrapped.with_noun("tube", "tubes")}", muted))
+    runs.push(run(", and scraps {scrapped.with_noun("tube", "tubes")}", muted()))
   }
 
   runs
@@ -155,14 +155,14 @@ fn terms(shop: Game, sign: Word) -> List<Run> {
 fn rack(shop: Stock) {
   for hook in 0..stock.rack_hooks {
     sign = shop.rack.get(hook) else {
-      line([run(" {hook + 1} ·", border)])
+      line([run(" {hook + 1} ·", border())])
       continue
     }
 
     // The name changes color too, since a narrow screen cuts off the status.
     style = if sign.is_apart { good } else { strong }
     name: List<Run> = [run(" {hook + 1} {sign.word.text.pad_end(8)}", style)]
-    status = if sign.is_apart { run("   apart →", good) } else { run("   whole", muted) }
+    status = if sign.is_apart { run("   apart →", good) } else { run("   whole", muted()) }
     line(name + tube_counts(sign.word.tubes) + [status])
   }
 }
@@ -183,7 +183,7 @@ fn bench_row(shop: Game, sign: Word, kind: Kind) {
     run(" {kind.many.pad_end(11)}", palette.tube_style(kind)),
     run("{need}".pad_start(2) + "/" + "{have}".pad_end(3), style),
     run(palette.symbol(kind).repeat(used), palette.tube_style(kind)),
-    run(palette.symbol(kind).repeat(have - used), muted),
+    run(palette.symbol(kind).repeat(have - used), muted()),
     run("×".repeat(need - used), bad),
   ])
 }

@@ -45,7 +45,7 @@ test "the bench's row lights only the tubes that the word uses" {
   row = player.frame().runs().first_where(runs => runs.any(part => part.text.contains("long bars")))
     else panic("the bench has a row for long bars")
   expect row.any(part => part.text == "┃" and part.style.color == palette.gas(:long).color())
-  expect row.any(part => part.text == "┃┃┃" and part.style.color == muted.color)
+  expect row.any(part => part.text == "┃┃┃" and part.style.color == muted().color)
 }
 
 // The same without the customers' themes, which the seed chooses among equals.
