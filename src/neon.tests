@@ -1,3 +1,5 @@
+import ./players { Player }
+
 fn picture(text: Str, available: Tubes) -> List<Text> {
   var frame = Frame.new((8, 6))
   paint_word(edit frame, Word(text), available)
@@ -36,4 +38,51 @@ test "a word can be painted on a frame of any size" {
   var frame = Frame.new((each(0, 1, 7, 80, 300), each(0, 1, 6, 50)))
   paint_word(edit frame, Word("QUIZ"), Tubes { curve: 2 })
   expect frame.text().is_blank() == (frame.columns == 0 or frame.rows == 0)
+}
+
+// Reads the braille dots back from a screen, by Unicode's numbering of them.
+fn dots_in(screen: Str) -> Set<(Int, Int)> {
+  places = [(0, 0), (0, 1), (0, 2), (1, 0), (1, 1), (1, 2), (0, 3), (1, 3)]
+  var dots = Set<(Int, Int)>()
+  for row, text in screen.lines() {
+    for column, cell in text.char_list() {
+      if not 0x2800 <= Int(cell) <= 0x28ff { continue }
+      for bit, (x, y) in places {
+        if ((Int(cell) >> bit) & 1) == 1 { dots.add((2 * column + x, 4 * row + y)) }
+      }
+    }
+  }
+
+  dots
+}
+
+// Dots that touch at a corner are in the same piece.
+fn pieces_in(screen: Str) -> Int {
+  var unseen = dots_in(screen), pieces = 0
+  while not unseen.is_empty() {
+    pieces += 1
+    var reached: List<(Int, Int)> = [unseen.keys()[0]]
+    while reached.pop() is some((x, y)) {
+      if not unseen.has((x, y)) { continue }
+      unseen.swap_remove((x, y))
+      for down in -1..=1 {
+        reached += [(x - 1, y + down), (x, y + down), (x + 1, y + down)]
+      }
+    }
+  }
+
+  pieces
+}
+
+test "a lit C is in one piece, and G is in two at most" {
+  var player = Player(1, each((80, 24), (160, 50)))
+  expect pieces_in(player.press("3c")) == 1
+  expect 1 <= pieces_in(player.press(" g")) <= 2
+}
+
+test "a dark C is in one piece, and has fewer dots than a lit one" {
+  var player = Player()
+  dark = player.press("c")
+  expect pieces_in(dark) == 1
+  expect dots_in(dark).size < dots_in(player.press("3")).size
 }
