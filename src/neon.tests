@@ -1,3 +1,4 @@
+import ./flight
 import ./players { Player }
 
 fn picture(text: Str, available: Tubes) -> List<Text> {
@@ -85,4 +86,65 @@ test "a dark C is in one piece, and has fewer dots than a lit one" {
   dark = player.press("c")
   expect pieces_in(dark) == 1
   expect dots_in(dark).size < dots_in(player.press("3")).size
+}
+
+fn alone(stroke: Stroke, size: (Int, Int), is_lit: Bool) -> Text {
+  var frame = Frame.new(size)
+  paint_strokes(edit frame, [stroke], is_lit)
+  frame.text()
+}
+
+fn expect_unbroken(stroke: Stroke, size: (Int, Int)) {
+  (lit, dark) = (alone(stroke, size, true), alone(stroke, size, false))
+  expect pieces_in(lit) == 1
+  expect pieces_in(dark) == 1
+  expect dots_in(lit).has_all(dots_in(dark))
+}
+
+test "each tube of each letter is in one piece at any size, lit or dark" {
+  letter = Word("{Char(u8(each(65..=90)))}")
+  for columns in 1..=8 {
+    for rows in 1..=7 {
+      for stroke in strokes.lay_out(letter, F64(2 * columns), F64(4 * rows)) {
+        expect_unbroken(stroke, (columns, rows))
+      }
+    }
+  }
+}
+
+fn is_near(dot: (Int, Int), point: Point) -> Bool {
+  (F64(dot.0) - point.x).abs() < 2.0 and (F64(dot.1) - point.y).abs() < 2.0
+}
+
+test "a dark tube follows the whole of its stroke, with no more than half the dots of a lit one" {
+  for stroke in strokes.lay_out(Word("{Char(u8(each(65..=90)))}"), 16, 24) {
+    dark = dots_in(alone(stroke, (8, 6), false))
+    expect dark.all(dot => stroke.points.any(point => is_near(dot, point)))
+    expect stroke.points.all(point => dark.any(dot => is_near(dot, point)))
+    expect 2 * dark.size <= dots_in(alone(stroke, (8, 6), true)).size
+  }
+}
+
+type Letters = List<word.Letter> where it.size <= word.max_letters
+type Percent = Int where 0 <= it <= 100
+
+fn spelled(letters: Letters) -> Word { Word(letters.map(letter => "{Char(letter)}").join("")) }
+
+test "a flying tube is in one piece while it's wholly on the wall" (
+  old_signs: [Letters; 2],
+  new_sign: Letters,
+  progress: Percent,
+  is_narrow: Bool,
+) {
+  size = if is_narrow { (38, 5) } else { (78, 12) }
+  (width, height) = extent(Frame.new(size))
+  from = strokes.lay_out_row(old_signs.map(letters => spelled(letters)), width, height)
+  to = strokes.lay_out(spelled(new_sign), width, height)
+  for stroke in flight.in_flight(from, to, height, F64(progress) / 100.0) {
+    if stroke.points.all(
+      point => 0.0 <= point.x <= width - 1.0 and 0.0 <= point.y <= height - 1.0
+    ) {
+      expect_unbroken(stroke, size)
+    }
+  }
 }
