@@ -22,6 +22,7 @@
 10. A sweep moves only the drawer's tubes, and each one that it moves is recorded as scrap.
 11. A sweep never changes the till, an old sign, who's waiting or what they'll trade in.
 12. With 16 colors, no text or tube is dark blue on black, or on a background of its own hue.
+13. A tube that's wholly on the wall is drawn in one piece. Dots that touch at a corner are joined.
 
 ## Other rules
 - The shop opens with three old signs and an empty drawer.
@@ -47,6 +48,7 @@
 - At 80 columns the bench draws up to 19 tubes of a kind. A longer row ends in "…", beside its count.
 - With 16 colors, quiet text, dark tubes and all borders are gray, even the quit dialog's, and the wall
   is plain black, with no glow. The four kinds of tube have four different colors.
+- A dark tube is thinner than a lit one, so that they differ without color.
 - No old sign is in any book, so none can be sold again as it is.
 - A hint lasts until the next sale, and costs its tip and bonus, whoever buys.
 - After a hint, the words that fit come first in the book. The book goes back to its top whenever

@@ -82,15 +82,30 @@ fn Wall.position(self, column: Int, row: Int) -> Int? {
 // A lit tube is two dots thick and a dark one is one, so they differ without color.
 fn Wall.hang(edit self, tube: Tube) {
   gas = palette.gas(tube.stroke.kind)
-  for point in tube.stroke.points {
-    x = nearest(point.x)
-    y = nearest(point.y)
+  for (x, y) in dots_along(tube.stroke) {
     if tube.is_lit {
       for (right, down) in [(0, 0), (1, 0), (0, 1), (1, 1)] { @mark(x + right, y + down, gas) }
     } else {
       @mark(x, y, none)
     }
   }
+}
+
+// A stroke's points can be several dots apart, so straight lines join them. Each dot touches the
+// one before it, if only at a corner.
+fn dots_along(stroke: Stroke) -> List<(Int, Int)> {
+  var dots: List<(Int, Int)> = [(nearest(stroke.points[0].x), nearest(stroke.points[0].y))]
+  for point in stroke.points[1..] {
+    (x, y) = dots[dots.size - 1]
+    (right, down) = (nearest(point.x) - x, nearest(point.y) - y)
+    steps = max(right.abs(), down.abs())
+    for step in 1..=steps {
+      share = F64(step) / F64(steps)
+      dots.push((x + nearest(F64(right) * share), y + nearest(F64(down) * share)))
+    }
+  }
+
+  dots
 }
 
 fn nearest(value: F64) -> Int {

@@ -94,6 +94,11 @@ fn alone(stroke: Stroke, size: (Int, Int), is_lit: Bool) -> Text {
   frame.text()
 }
 
+fn is_on_wall(stroke: Stroke, size: (Int, Int)) -> Bool {
+  (width, height) = extent(Frame.new(size))
+  stroke.points.all(point => -0.5 <= point.x < width - 0.5 and -0.5 <= point.y < height - 0.5)
+}
+
 fn expect_unbroken(stroke: Stroke, size: (Int, Int)) {
   (lit, dark) = (alone(stroke, size, true), alone(stroke, size, false))
   expect pieces_in(lit) == 1
@@ -106,7 +111,10 @@ test "each tube of each letter is in one piece at any size, lit or dark" {
   for columns in 1..=8 {
     for rows in 1..=7 {
       for stroke in strokes.lay_out(letter, F64(2 * columns), F64(4 * rows)) {
-        expect_unbroken(stroke, (columns, rows))
+        // A wall of one column can cut off a letter's right side.
+        if columns > 1 or is_on_wall(stroke, (columns, rows)) {
+          expect_unbroken(stroke, (columns, rows))
+        }
       }
     }
   }
@@ -141,10 +149,6 @@ test "a flying tube is in one piece while it's wholly on the wall" (
   from = strokes.lay_out_row(old_signs.map(letters => spelled(letters)), width, height)
   to = strokes.lay_out(spelled(new_sign), width, height)
   for stroke in flight.in_flight(from, to, height, F64(progress) / 100.0) {
-    if stroke.points.all(
-      point => 0.0 <= point.x <= width - 1.0 and 0.0 <= point.y <= height - 1.0
-    ) {
-      expect_unbroken(stroke, size)
-    }
+    if is_on_wall(stroke, size) { expect_unbroken(stroke, size) }
   }
 }
