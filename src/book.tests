@@ -1,4 +1,4 @@
-import ./players { Player, page_of }
+import ./players { Player, left_key, page_of, right_key }
 
 test "a hint puts just the words that sell in capitals, and drops none" (
   seed: Int,
@@ -38,4 +38,22 @@ test "scrolling never hides what a later key does to the book" (seed: Int, moves
       expect seen == scrolled
     }
   }
+}
+
+fn top_row(screen: Str) -> Text { page_of(screen).lines()[0].replace("│", " ").trim() }
+
+test "the book is where it was left, however the help page is closed" {
+  var player = Player()
+  expect top_row(player.press("\x1b[B".repeat(3))).starts_with("level ludo mahjong")
+  expect player.press("\t{each("", "\x1b[A")}").contains("Letters")
+  expect top_row(player.press(each("\t", "\r", " ", "\x1b"))).starts_with("level ludo mahjong")
+  expect top_row(player.press("\x1b[A")).starts_with("hockey hoop hopscotch")
+  expect top_row(player.press("{right_key}{left_key}")).starts_with("ace archery ball")
+}
+
+test "the help page keeps the place in a book that has a hint's marks" {
+  var player = Player()
+  expect top_row(player.press("2?\x1b[B")).starts_with("champion checkers chess")
+  _ = player.press("\t")
+  expect top_row(player.press("\t")).starts_with("champion checkers chess")
 }
