@@ -1,3 +1,4 @@
+import extra/tui { Key, Mods }
 import ./players { Player, left_key, page_of, right_key }
 
 test "a hint puts just the words that sell in capitals, and drops none" (
@@ -56,4 +57,50 @@ test "the help page keeps the place in a book that has a hint's marks" {
   expect top_row(player.press("2?\x1b[B")).starts_with("champion checkers chess")
   _ = player.press("\t")
   expect top_row(player.press("\t")).starts_with("champion checkers chess")
+}
+
+const scroll_keys: List<Key> = [:up, :down, :page_up, :page_down, :home, :end]
+
+type Scrolls = Int where 0 <= it <= 5
+
+// A move and some scrolling, and then a look at the help page with some keys pressed on it.
+data Turn { move: Move, scrolls: Scrolls, strays: [(Key, Mods); 3], is_resized: Bool }
+
+test "a player who keeps looking at the help page sees the same as one who doesn't" (
+  seed: Int,
+  is_small: Bool,
+  turns: [Turn; 4],
+) {
+  size = if is_small { (50, 20) } else { (80, 24) }
+  var steady = Player(seed, size), curious = Player(seed, size)
+  for turn in turns {
+    keys = "{turn.move.keys}{"\x1b[B".repeat(turn.scrolls)}"
+    screen = steady.press(keys)
+    expect curious.press(keys) == screen
+
+    help = curious.press("\t")
+    if turn.is_resized {
+      curious.session.resize((200, 60))
+      _ = curious.frame()
+      curious.session.resize(size)
+    }
+
+    for (key, mods) in turn.strays {
+      if key is :tab | :enter | :escape | :char(' ') { continue }
+      curious.session.send_event(:key(key, mods))
+    }
+
+    expect curious.press("") == help
+    expect curious.press("\t") == screen
+  }
+}
+
+test "no key scrolls the book through the help page or the quit dialog" {
+  var player = Player()
+  (open, close) = each(("\t", "\t"), ("\x1b", "n"))
+  top = player.press("3judo\r\r")
+  scrolled = player.press("\x1b[B")
+  _ = player.press(open)
+  player.session.send_event(:key(each(scroll_keys), each(Mods.all)))
+  expect player.press(close) == scrolled and scrolled != top
 }
