@@ -23,6 +23,7 @@
 11. A sweep never changes the till, an old sign, who's waiting or what they'll trade in.
 12. With 16 colors, no text or tube is dark blue on black, or on a background of its own hue.
 13. A tube that's wholly on the wall is drawn in one piece. Dots that touch at a corner are joined.
+14. Opening and closing the help page leaves the book as it was, whatever keys I press on that page.
 
 ## Other rules
 - The shop opens with three old signs and an empty drawer.

@@ -21,6 +21,9 @@ pub fn show(shop: Game, theme: Theme, typed: Str, rows: Size) {
   })
 }
 
+// A list forgets its place as soon as a frame leaves it out, so this shows the book in no rows.
+pub fn keep_place(shop: Game, theme: Theme, typed: Str) { show(shop, theme, typed, 0) }
+
 // With a hint, the words that fit the bench come first.
 fn entries(shop: Game, words: [Word]) -> List<Run> {
   if not shop.had_hint { return words.map(each => run("{each.text.lower_ascii()} ")) }

@@ -2,6 +2,7 @@
 import extra/term_ui as ui
 import extra/tui { Event }
 import ./app { App }
+import ./book
 import ./ending
 import ./game { Game, orders_per_game, rent }
 import ./help
@@ -22,6 +23,9 @@ pub fn show(edit state: App) {
     heading(state.shop)
     if state.shows_help {
       help.show()
+      if state.shop.order() is some(waiting) {
+        book.keep_place(state.shop, waiting.theme, state.typed.text)
+      }
     } else if state.receipt is some(sold) {
       receipt.show(sold, state.shop)
     } else if state.shop.order() is some(waiting) {
@@ -42,6 +46,8 @@ fn handle(edit state: App, event: Event) -> Bool {
   match event {
     :key(:tab, _) => state.shows_help = not state.shows_help
     :key(:enter | :escape | :char(' '), _) if state.shows_help => state.shows_help = false
+    // The book is out of sight but still there, so its keys stop here.
+    :key(:up | :down | :page_up | :page_down | :home | :end, _) if state.shows_help => {}
     _ if state.shows_help => return false
     :key(:enter, _) if state.receipt is not none => state.receipt = none
     _ if state.receipt is not none => return false
