@@ -32,11 +32,13 @@ test "the terminal is put back after SIGTERM" {
   Signals.after(1s, :term)
   _ = main()
   expect Terminal.mode is :normal and Signals.exit_signal == :term
+  expect parting_words() == ""
 }
 
 test "it says so if there's no terminal" {
   Terminal.attached = false
   expect main() == 1 and Log.lines.any(line => line.contains("can't use the terminal"))
+  expect Stdout.out.is_empty()
 }
 
 const ctrl_c = "\x03"
@@ -174,4 +176,31 @@ test "with 16 colors, every frame of a game is bright or gray on black, with gra
   for frame in frames {
     for run in frame.runs().flat_map(row => row) { expect_legible(run) }
   }
+}
+
+// What's left for the player to read, after the program has given the terminal's screen back.
+fn parting_words() -> Text {
+  expect Terminal.mode is :normal
+  output = Stdout.out.utf8_lossy()
+  output.cut_text("\x1b[?1049l").1 else panic("the screen wasn't given back")
+}
+
+test "leaving after a sale prints the seed once" {
+  (leave, status) = each(("\x1by", 0), (ctrl_c, 130), ("\x1bn{ctrl_c}", 130))
+  Env.arguments = ["1"]
+  expect play(["\r3judo\r\r", leave]) == status
+  expect parting_words() == "Seed 1.\n"
+}
+
+test "the seed that's printed for a new game starts that game again" {
+  expect play(["\r", "\x1b"]) == 0
+  first = copy Stdout.out
+  Env.arguments = [parting_words().trim_prefix("Seed ").trim_suffix(".\n")]
+  Stdout.out.clear()
+  expect play(["\r", "\x1b"]) == 0 and Stdout.out == first
+}
+
+test "a seed that's refused isn't printed" {
+  Env.arguments = ["x"]
+  expect play([]) == 2 and Stdout.out.is_empty()
 }
