@@ -204,3 +204,36 @@ test "a seed that's refused isn't printed" {
   Env.arguments = ["x"]
   expect play([]) == 2 and Stdout.out.is_empty()
 }
+
+// Each place that a game can be left from, with the sales and then the keys that lead there, and
+// the keys that leave it by Esc.
+table Exit     | sales: Size | keys: Str | escape: Str {
+  first_page   | 0           | ""        | "\x1b\x1b"
+  workshop     | 0           | "\r"      | "\x1b"
+  typed_word   | 0           | "\rab"    | "\x1b\x1b"
+  receipt      | 1           | ""        | "\x1by"
+  later_order  | 1           | "\r"      | "\x1by"
+  help_page    | 1           | "\r\t"    | "\x1b\x1by"
+  quit_dialog  | 1           | "\x1b"    | "y"
+  last_receipt | 12          | ""        | "\x1by"
+  ending       | 12          | "\r"      | "\x1b"
+  replay       | 12          | "\rr"     | "\x1b"
+  next_game    | 12          | "\rn"     | "\x1b"
+}
+
+fn expect_seed_on_leaving(seed: Int, exit: Exit, by_escape: Bool) {
+  Env.arguments = ["{seed}"]
+  sales = sales_of(seed)[..exit.sales].map(sale => "\r{sale}\r").join("")
+  leave = if by_escape { exit.escape } else { ctrl_c }
+  status = play(["{sales}{exit.keys}"] + leave.char_list().map(key => "{key}"))
+  expect status == if by_escape { 0 } else { 130 }
+  expect parting_words() == "Seed {if exit is :next_game { seed +% 1 } else { seed }}.\n"
+}
+
+test "leaving from any screen prints just the seed of the game that was on" {
+  expect_seed_on_leaving(each(1, 987654), each(Exit.all), each(true, false))
+}
+
+test "any seed is printed as it would be typed" (seed: Int, exit: Exit, by_escape: Bool) {
+  expect_seed_on_leaving(seed, exit, by_escape)
+}
