@@ -62,3 +62,6 @@
 - Ctrl-H is Backspace, since some terminals send it that way. Ctrl-U clears the word.
 - Nothing is saved. Esc asks first if a game has sales in it, until its ending is shown. Ctrl-C
   doesn't ask.
+- Leaving by Esc or Ctrl-C, from any screen, puts the terminal back and then prints the current game's
+  seed on standard output, as in "Seed 987654." The exit status is 0 for Esc, and 130 for Ctrl-C.
+  A signal from outside, such as SIGTERM, prints no seed.

@@ -23,7 +23,8 @@ const fresh_seeds = 1_000_000
 // How long the program has to finish after a signal such as SIGTERM.
 const time_to_stop = 5s
 
-// Takes over the terminal, runs the view until it ends, and then puts the terminal back.
+// Takes over the terminal, runs the view until it ends, and then puts the terminal back. A player
+// who left is given the seed, to start that game again.
 fn run_on_screen(edit app: App) -> ui.Ending {
   colors = TerminalColors { support: terminal.palette(:output) }
   theme = with Colors = colors { palette.theme() }
@@ -35,7 +36,12 @@ fn run_on_screen(edit app: App) -> ui.Ending {
   })
 
   // If a signal stopped the program, it exits by that signal once main has returned.
-  if received is some(signal) { Signals.exit_with_signal(signal) }
+  if received is some(signal) {
+    Signals.exit_with_signal(signal)
+  } else {
+    Console.print("Seed {app.seed}.")
+  }
+
   ending
 }
 
