@@ -42,6 +42,7 @@ fn main() {
   terminal.add("y".bytes)
 
   // Read to the end, since it can't end while the terminal's buffer is full.
-  while tasks.limit_waits(10s, () => terminal.next()) is not none {}
+  while tasks.limit_waits(10s, () => terminal.next()) is some(output) { _ = screen.push(output) }
   if not exec.wait_for_end(child) is :exited(0) { panic("it didn't end cleanly") }
+  if screen.frame(0).text().trim() != "Seed 1." { panic("it didn't leave just its seed behind") }
 }
