@@ -1,9 +1,7 @@
 # Notes
 
 ## Open questions
-- What should `*` do when someone who's waiting has no word without the drawer? The ticket has it
-  always sweep, with nobody leaving, but that would break rule 5 and could leave no sale to make. So
-  just that sweep is refused. Should they walk out instead, or may they wait with no word?
+None.
 
 ## Rules that must always hold
 1. No tube vanishes or comes from nowhere: each is in stock, in a sign or recorded as scrap.
@@ -34,7 +32,7 @@
 - In the workshop, `*` sweeps the whole drawer into the scrap, for free and for good. It keeps the
   typed word, the signs that are apart, any hint and the chosen customer.
 - A sweep that would leave anyone waiting with no word in reach changes nothing, and the screen names
-  the leftmost of them.
+  the leftmost of them. Nobody walks out for a sweep.
 - What `*` did is shown in place of the bottom row of keys until the next key, whatever that is.
 - A receipt's "Scrapped" leaves out swept tubes, and its ledger counts them. Its best sale is from the
   stock at the sale, with no further sweeping.

@@ -9,8 +9,8 @@ Takings of $1,250 make you FAMOUS, and $1,400 a LEGEND.
     tmp/main        # a new game
     tmp/main 1      # the game with seed 1
 
-It looks best on a color terminal whose font has braille. Below 80 by 24 it plays on, but things are
-cut off.
+It looks best on a terminal with 256 colors or more, whose font has braille. With 16 colors, the signs
+have no glow. Below 80 by 24 it plays on, but things are cut off.
 
 To try it, start seed 4 and press Enter. Wanda Farr has a star, and her clue is "4 letters from MART".
 Type `tram`, and its tubes stay dark. Press 1 to take MART apart, and they light up. Enter sells the
@@ -26,7 +26,11 @@ sign for $130, and the receipt says whether anything would have paid more.
 | ? | Mark the words that fit the bench, in the book of whoever is chosen, until the next sale. It costs that sale's tip and bonus, whoever buys |
 | `*` | Sweep the drawer into the scrap |
 | Tab | Show the rules, and what each letter is made of |
-| Esc | Clear the word, or quit if there's none |
+| Esc | Clear the word, or quit if there's none. It asks first if that would throw away a sale |
+| Ctrl-C | Quit without asking |
+
+Alt-Y counts as Esc and then Y, so it can quit at once too. Pasted text is ignored. When you leave by
+Esc or Ctrl-C, the program prints the game's seed, as in "Seed 987654.", so you can start it again.
 
 A sign pays $10 a letter, a $10 tip for each kind of tube that it uses to the last one on the bench,
 and $50 more if it leaves the bench bare. The drawer keeps three leftovers of each kind, and the
@@ -35,7 +39,7 @@ rack keeps your four newest signs. The rest is scrap, so take apart only what yo
 **Sweeping.** The drawer's tubes are counted above the sign, on the right. They're always on the bench,
 where they can spoil a tip or an anagram, and `*` throws them all out. That's free, asks no question
 and can't be taken back, and a star may come or go. It's refused if anyone who's waiting would be left
-with no word that you could build from your old signs.
+with no word that you could build from your old signs. Nobody walks out for a sweep.
 
 ## The counter
 Up to three customers wait, left to right in order of arrival, each with a theme and trade-ins. The
@@ -113,10 +117,16 @@ These are proved too:
   `*` only works in the workshop, and the forms in which terminals send a key. On one seed, a larger
   screen is checked to show the same text. On a smaller one, tests only show that a game can be played
   through.
+- **The colors (rule 12).** Every frame of whole games is read back from a terminal with 16 colors.
+- **Unbroken tubes (rule 13).** Each tube of each letter is painted alone, lit and dark, from one cell
+  up to full size, and at random moments of a sale's flight.
+- **The book's place (rule 14).** A player who keeps opening the help page, and pressing keys on it,
+  sees the same as one who doesn't.
 - **The letters and the words.** Each letter is drawn with the tubes that it costs, no old sign is in
   a book, and no two themes have the same name.
 - **Seeds.** One repeats its game, and its nth arrival brings the same trade-ins however it's played.
-  Two seeds are checked against what they brought when there was one customer at a time.
+  Two seeds are checked against what they brought when there was one customer at a time. Leaving from
+  each screen, by Esc and by Ctrl-C, prints the seed.
 - **The rent.** The tests play the best sale each time on seeds 0 to 999, which all make it. The count
   for 10,000 seeds is from one run of `best_takings` in src/offer.tests.
 
