@@ -4,6 +4,8 @@ import system { FakeEnv, FakeLog, FakeStdin, FakeStdout }
 import unix { FakeTerminal }
 import extra/tui { Color, Frame, Pane, Run }
 import ./game { Game, orders_per_game }
+import ./offer { best_offer }
+import ./players { right_key }
 
 with Env = FakeEnv.new(),
   Log = FakeLog.new(),
@@ -85,6 +87,8 @@ const red = Color.numbered(9)
 const green = Color.numbered(10)
 const yellow = Color.numbered(11)
 const cyan = Color.numbered(14)
+const green_of_256 = Color.numbered(84)
+const yellow_of_256 = Color.numbered(221)
 
 test "with 16 colors, the quiet text and the borders are gray on black" {
   screen = screen_on(each("xterm", "screen", "linux"), ["\r2?"])
@@ -120,6 +124,41 @@ test "with 256 colors or more, a sign glows and the quiet colors keep their tint
   screen = screen_on("xterm-256color", ["\r3judo\r"])
   expect colors_of(screen, "Paid").0 == muted and colors_of(screen, "╭").0 == border
   expect colors_of(screen, "⣿").1 != colors_of(screen, "Paid").1
+}
+
+// For each order of a game, the keys that type its best sale, and the till after that's sold.
+fn best_sales(seed: Int) -> List<(Text, Int)> {
+  var game = Game(seed), sales = List<(Text, Int)>()
+  while best_offer(game) is some(best) {
+    place = game.counter.waiting.find_where(order => order.theme.customer == best.customer)
+      else panic("the buyer is waiting")
+    game.choose(place)
+    var keys = right_key.repeat(place)
+    for hook, sign in copy game.stock.rack {
+      if not best.taken_apart.has(sign.word) { continue }
+      game.set_apart(hook, true)
+      keys += "{hook + 1}"
+    }
+
+    game.sell(best.sign)
+    sales.push(("{keys}{best.sign.text}", game.till))
+  }
+
+  sales
+}
+
+test "the till turns green once it has the rent, and only the twelfth receipt closes up" {
+  sales = best_sales(1)
+  frames = frames_on("xterm-256color", 1, sales.map(sale => "\r{sale.0}\r"))
+  for at, (_, till) in sales {
+    slip = frames.first_where(frame => frame.text().contains("Sold {at + 1}/12"))
+      else panic("each sale has a receipt")
+    expect slip.text().contains(if at < 11 { "Enter next customer" } else { "Enter close up" })
+    expect colors_of(slip.runs(), "${till.with_commas()}").0
+      == if till < 1000 { yellow_of_256 } else { green_of_256 }
+  }
+
+  expect sales.size == 12 and sales[11].1 >= 1000
 }
 
 test "NO_COLOR leaves out every color, even gray" {
@@ -236,4 +275,9 @@ test "leaving from any screen prints just the seed of the game that was on" {
 
 test "any seed is printed as it would be typed" (seed: Int, exit: Exit, by_escape: Bool) {
   expect_seed_on_leaving(seed, exit, by_escape)
+}
+
+test "after the largest seed, N starts the smallest" {
+  expect_seed_on_leaving(9223372036854775807, :next_game, true)
+  expect parting_words() == "Seed -9223372036854775808.\n"
 }

@@ -55,3 +55,47 @@ test "the longest receipt fits, with letters as large as ever" {
   expect not slip.contains("…") and slip.contains("walked out") and slip.contains("Esc quit")
   expect slip.lines().count(row => row.chars.any(part => 0x2800 <= Int(part) <= 0x28ff)) == 6
 }
+
+test "a customer's thanks suit the sale" {
+  (hook, sign, paid, reply) = each(
+    (2, "DARTS", "$50 + $40 tip + $50 anagram bonus", "And not one tube left over. That's art."),
+    (3, "CRICKET", "$70 + $20 tip", "You'd never know it had said anything else."),
+    (3, "JACKPOT", "$70 + $10 tip", "They'll read that from across town."),
+    (1, "TAG", "$30 + $10 tip", "Neat work. Keep the change."),
+    (3, "BOXING", "$60", "That will do nicely."),
+  )
+
+  var player = Player()
+  slip = player.press("{hook}{sign}\r")
+  expect slip.contains("Paid       {paid}  ") and slip.contains("Pinball Pia: “{sign}! {reply}”")
+}
+
+test "a tie for the best sale goes to the fewest tubes apart, and then the leftmost customer" {
+  (seed, keys, best) = each(
+    // TRAM from MART is for someone further left, but takes 12 tubes apart in place of 9.
+    (9, "13jet\r", "SARI from BAR, to Monsieur Yves, for $130"),
+    // SARI from BAR takes as many tubes apart, but is for someone further right.
+    (241, "13ale\r", "SODA from CABS, to Big Lou, for $130"),
+  )
+
+  var player = Player(seed)
+  expect player.press(keys).contains("Best sale  {best} ")
+}
+
+test "a tie for one customer's best sale goes to the older signs, and then the earlier word" {
+  (seed, keys, best) = each(
+    // LOANS has the same tubes as SALON, but hangs on a later hook.
+    (211, "12ace\r", "DARTS from SALON, to Pinball Pia, for $140"),
+    // FROSTING pays as much from the same signs, but is later in the book.
+    (148, "12bud\r", "CHOCOLATE from FUEL + BAGELS, to Auntie Bao, for $110"),
+  )
+
+  var player = Player(seed)
+  expect player.press(keys).contains("Best sale  {best} ")
+}
+
+test "two customers can walk out at once" {
+  var player = Player(133)
+  slip = player.press("{right_key}123nectar\r")
+  expect slip.contains("Dr. Okonkwo and Indigo Joe walked out: no word in reach.")
+}

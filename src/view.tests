@@ -46,6 +46,14 @@ test "Backspace works on a terminal that sends it as Ctrl-H" {
   expect player.press("12bingox\x08").contains("BINGO_ sells")
 }
 
+test "pasted text is ignored, and Ctrl-U clears just the word" {
+  var player = Player()
+  pasted = player.press("2dar\x1b[200~ts\n\x1b[201~")
+  expect pasted.contains("DAR_ Keep typing.") and pasted.contains("Sold 0/12")
+  expect not player.press("\x15").contains("DAR_") and player.state.typed.text == ""
+  expect player.state.shop.stock.signs_apart() == [Word("SALON")]
+}
+
 test "a key does the same however the terminal sends it" {
   (usual, other) = each(
     ("\x7f", "\x08"),
