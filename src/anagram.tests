@@ -3,19 +3,21 @@ import ./word { Word }
 
 // The drawer gets the tubes of `leftovers`.
 fn stock_of(signs: [Str], leftovers: Str = "") -> Stock {
-  var shop = Stock()
-  shop.take_in(Word("I{leftovers}"))
-  shop.set_apart(0, true)
-  shop.build(Word("I"))
-  for sign in signs { shop.take_in(Word(sign)) }
-  shop
+  var stock = Stock()
+  stock.take_in(Word("I{leftovers}"))
+  stock.set_apart(0, true)
+  stock.build(Word("I"))
+  for sign in signs { stock.take_in(Word(sign)) }
+  stock
 }
 
 fn theme_of(words: [Str]) -> Theme {
   Theme { name: "", customer: "", request: "", words: words.map(each => Word(each)) }
 }
 
-fn said(shop: Stock, theme: Theme) -> Text { find_clue(shop, theme)?.in_words(shop) else "no star" }
+fn said(stock: Stock, theme: Theme) -> Text {
+  find_clue(stock, theme)?.in_words(stock) else "no star"
+}
 
 fn opening_clue(signs: [Str], customer: Str) -> Text {
   theme = built_in.themes.first_where(each => each.customer == customer) else panic("who?")
@@ -43,9 +45,10 @@ test "an anagram has to use the whole drawer, and may need no sign" {
 }
 
 test "a longer word comes before fewer signs, and fewer signs before lower hooks" {
-  shop = stock_of(["M", "OP", "BAR", "MOP"])
-  expect find_clue(shop, theme_of(["ARB", "DISK"])) == Clue { letters: 4, hooks: [3] }
-  expect find_clue(shop, theme_of(["DISK", "BARMP", "POBAR"])) == Clue { letters: 5, hooks: [1, 2] }
+  stock = stock_of(["M", "OP", "BAR", "MOP"])
+  expect find_clue(stock, theme_of(["ARB", "DISK"])) == Clue { letters: 4, hooks: [3] }
+  expect find_clue(stock, theme_of(["DISK", "BARMP", "POBAR"]))
+    == Clue { letters: 5, hooks: [1, 2] }
 }
 
 test "hooks 1 and 4 come before 2 and 3" {
@@ -54,7 +57,7 @@ test "hooks 1 and 4 come before 2 and 3" {
 }
 
 test "a clue can need all four signs, and ignores which are apart" (apart: [Bool; 4]) {
-  var shop = stock_of(["D", "I", "S", "K"])
-  for hook, is_apart in apart { shop.set_apart(hook, is_apart) }
-  expect said(shop, theme_of(["MOP"])) == "Anagram: 3 letters from D + I + S + K"
+  var stock = stock_of(["D", "I", "S", "K"])
+  for hook, is_apart in apart { stock.set_apart(hook, is_apart) }
+  expect said(stock, theme_of(["MOP"])) == "Anagram: 3 letters from D + I + S + K"
 }

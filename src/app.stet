@@ -18,7 +18,7 @@ pub data Receipt {
 
 pub data App {
   seed: Int,
-  shop: Game,
+  game: Game,
   typed: Word = Word(""),
   // Whether Enter was refused, and nothing has changed since.
   was_refused: Bool = false,
@@ -30,11 +30,11 @@ pub data App {
   is_confirming_quit: Bool = false,
 }
 
-pub fn App.new(seed: Int) -> App { App { seed, shop: Game(seed) } }
+pub fn App.new(seed: Int) -> App { App { seed, game: Game(seed) } }
 
 // Whether quitting now would throw away any sales. A game goes on until its ending is shown.
 pub fn App.is_under_way(self) -> Bool {
-  (@shop.order() is not none or @receipt is not none) and not @shop.stock.sold.is_empty()
+  (@game.order() is not none or @receipt is not none) and not @game.stock.sold.is_empty()
 }
 
 fn App.retype(edit self, text: Str) {
@@ -61,35 +61,35 @@ pub fn App.clear_word(edit self) { @retype("") }
 
 // Takes an old sign apart, or puts it together again.
 pub fn App.toggle_sign(edit self, hook: Size) {
-  sign = @shop.stock.rack.get(hook) else return
-  @shop.set_apart(hook, not sign.is_apart)
+  sign = @game.stock.rack.get(hook) else return
+  @game.set_apart(hook, not sign.is_apart)
   @was_refused = false
 }
 
 // Chooses the customer to the left for -1, or to the right for 1, if there is one.
 pub fn App.choose_neighbor(edit self, step: Int) {
   // Choosing is free, and keeps the word and the signs that are apart.
-  claim @typed == old @typed and @shop.stock == old @shop.stock and @shop.till == old @shop.till
-  claim @shop.had_hint == old @shop.had_hint and @shop.counter.waiting == old @shop.counter.waiting
+  claim @typed == old @typed and @game.stock == old @game.stock and @game.till == old @game.till
+  claim @game.had_hint == old @game.had_hint and @game.counter.waiting == old @game.counter.waiting
 
-  place = @shop.counter.chosen + step
-  if not 0 <= place < @shop.counter.waiting.size { return }
-  @shop.choose(place)
+  place = @game.counter.chosen + step
+  if not 0 <= place < @game.counter.waiting.size { return }
+  @game.choose(place)
   @was_refused = false
 }
 
 pub fn App.sweep(edit self) {
   // Sweeping is free, and keeps the word, the signs that are apart, the hint and the customer.
-  claim @typed == old @typed and @shop.stock.rack == old @shop.stock.rack
-  claim @shop.till == old @shop.till and @shop.had_hint == old @shop.had_hint
-  claim identical(@shop.counter, old @shop.counter)
+  claim @typed == old @typed and @game.stock.rack == old @game.stock.rack
+  claim @game.till == old @game.till and @game.had_hint == old @game.had_hint
+  claim identical(@game.counter, old @game.counter)
 
-  @last_sweep = @shop.sweep()
+  @last_sweep = @game.sweep()
   if @last_sweep is some(:swept(_)) { @was_refused = false }
 }
 
 pub fn App.sell(edit self) {
-  spec was = old @shop
+  spec was = old @game
   spec sign = old @typed
 
   // A word that's refused costs nothing, and is still there to be mended.
@@ -97,38 +97,38 @@ pub fn App.sell(edit self) {
 
   // The next order starts with no word, no hint and the leftmost customer chosen, and with the
   // stock that the sale left.
-  claim if was.accepts(sign) { @shop.counter.chosen == 0 }
-  claim if was.accepts(sign) { @typed.text == "" and not @shop.had_hint }
+  claim if was.accepts(sign) { @game.counter.chosen == 0 }
+  claim if was.accepts(sign) { @typed.text == "" and not @game.had_hint }
   claim if was.accepts(sign) and was.order() is some(filled) {
-    @shop.stock.rack == rack_after_sale(was.stock, filled.trade_ins)
+    @game.stock.rack == rack_after_sale(was.stock, filled.trade_ins)
   }
 
   claim if was.accepts(sign) {
     every kind: Kind {
-      @shop.stock.drawer.count(kind) == min(was.stock.loose(kind) - sign.tubes.count(kind), 3)
+      @game.stock.drawer.count(kind) == min(was.stock.loose(kind) - sign.tubes.count(kind), 3)
     }
   }
 
   // The receipt has the sale that was made, with what it paid and what it scrapped.
   claim if was.accepts(sign) { @receipt is not none }
   claim if was.accepts(sign) and @receipt is some(slip) {
-    slip.quote == was.quote_for(sign) and @shop.till == was.till + slip.quote.total()
+    slip.quote == was.quote_for(sign) and @game.till == was.till + slip.quote.total()
   }
 
   claim if was.accepts(sign) and @receipt is some(slip) {
     every kind: Kind {
-      @shop.stock.scrap.count(kind) == was.stock.scrap.count(kind) + slip.scrapped.count(kind)
+      @game.stock.scrap.count(kind) == was.stock.scrap.count(kind) + slip.scrapped.count(kind)
     }
   }
 
   claim if was.accepts(sign) and @receipt is some(slip) {
     was.order() == slip.order
       and slip.sale.sign == sign
-      and @shop.stock.sold == was.stock.sold + [sign]
+      and @game.stock.sold == was.stock.sold + [sign]
   }
 
-  before = @shop
-  @shop.sell(@typed) catch _ {
+  before = @game
+  @game.sell(@typed) catch _ {
     @was_refused = true
     return
   }
@@ -138,7 +138,7 @@ pub fn App.sell(edit self) {
     sale: Offer(before, @typed),
     quote: before.quote_for(@typed),
     best: best_offer(before) else panic("the sale itself was an offer"),
-    scrapped: @shop.stock.scrap.beyond(before.stock.scrap),
+    scrapped: @game.stock.scrap.beyond(before.stock.scrap),
   }
 
   @clear_word()

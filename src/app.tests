@@ -321,10 +321,10 @@ type Rarity =
 // `sweeps` says in which orders to press *. Returns the rarer things that happened in the game.
 fn play(seed: Int, habit: Habit, sweeps: [Bool; 12] = [false; 12]) -> Set<Rarity> {
   var player = Player(seed), rng = random.new(seed), seen = Set<Rarity>()
-  var model = Model { rack: player.state.shop.stock.rack.map(sign => sign.word) }
+  var model = Model { rack: player.app.game.stock.rack.map(sign => sign.word) }
   var taken_in = pieces(model.rack).size, street = List<Word>()
   for is_sweeping in sweeps {
-    model.admit(player.state.shop.counter.waiting)
+    model.admit(player.app.game.counter.waiting)
     model.check_counter(player.press(""), model.waiting[0])
     if is_sweeping {
       report = model.check_sweep(edit player, edit rng)

@@ -7,14 +7,14 @@ import ./vocabulary { Theme }
 import ./widgets { run }
 import ./word { Word }
 
-pub fn show(shop: Game, theme: Theme, typed: Str, rows: Size) {
+pub fn show(game: Game, theme: Theme, typed: Str, rows: Size) {
   matches = theme.words.filter(each => each.text.starts_with(typed))
 
   // After a wrong guess, the whole list is more use than an empty one.
   listed = if matches.is_empty() { theme.words } else { matches }
-  note = if shop.had_hint { ", and those in CAPITALS fit the bench" } else { "" }
+  note = if game.had_hint { ", and those in CAPITALS fit the bench" } else { "" }
   title = "Book of {theme.name}: {listed.size.with_noun("word", "words")}{note}"
-  page = entries(shop, listed)
+  page = entries(game, listed)
   ui.panel(title, height: :fixed(rows), padding: (1, 0), border_style: border(), () => {
     // The list is named after what it says, so any change to that starts it from its top again.
     ui.scroll(page.map(entry => entry.text).join(""), () => ui.styled_text(page))
@@ -22,14 +22,14 @@ pub fn show(shop: Game, theme: Theme, typed: Str, rows: Size) {
 }
 
 // A list forgets its place as soon as a frame leaves it out, so this shows the book in no rows.
-pub fn keep_place(shop: Game, theme: Theme, typed: Str) { show(shop, theme, typed, 0) }
+pub fn keep_place(game: Game, theme: Theme, typed: Str) { show(game, theme, typed, 0) }
 
 // With a hint, the words that fit the bench come first.
-fn entries(shop: Game, words: [Word]) -> List<Run> {
-  if not shop.had_hint { return words.map(each => run("{each.text.lower_ascii()} ")) }
+fn entries(game: Game, words: [Word]) -> List<Run> {
+  if not game.had_hint { return words.map(each => run("{each.text.lower_ascii()} ")) }
 
-  fitting = words.filter(each => shop.refusal(each) is none)
-  others = words.filter(each => shop.refusal(each) is not none)
+  fitting = words.filter(each => game.refusal(each) is none)
+  others = words.filter(each => game.refusal(each) is not none)
   fitting.map(each => run("{each.text} ", good))
     + others.map(each => run("{each.text.lower_ascii()} ", muted()))
 }

@@ -5,14 +5,14 @@ test "a hint puts just the words that sell in capitals, and drops none" (
   seed: Int,
   apart: [Bool; 3],
 ) {
-  var shop = Game(seed)
-  for hook, is_apart in apart { shop.set_apart(hook, is_apart) }
-  shop.take_hint()
-  waiting = shop.order() else panic("the game has just begun")
-  listed = entries(shop, waiting.theme.words).map(entry => "{entry.text.trim()}")
+  var game = Game(seed)
+  for hook, is_apart in apart { game.set_apart(hook, is_apart) }
+  game.take_hint()
+  waiting = game.order() else panic("the game has just begun")
+  listed = entries(game, waiting.theme.words).map(entry => "{entry.text.trim()}")
   expect listed.size == waiting.theme.words.size
   for sign in waiting.theme.words {
-    expect listed.has(if shop.refusal(sign) is none { sign.text } else { sign.text.lower_ascii() })
+    expect listed.has(if game.refusal(sign) is none { sign.text } else { sign.text.lower_ascii() })
   }
 }
 
@@ -35,7 +35,7 @@ test "scrolling never hides what a later key does to the book" (seed: Int, moves
     if after != before { expect seen == after }
 
     // With no hint, the signs have no bearing on the book, so the player keeps their place.
-    if move is :first_sign | :second_sign | :third_sign and not still.state.shop.had_hint {
+    if move is :first_sign | :second_sign | :third_sign and not still.app.game.had_hint {
       expect seen == scrolled
     }
   }

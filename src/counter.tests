@@ -1,9 +1,9 @@
 import ./catalog { built_in }
 
 fn shop_with(sign: Str) -> Stock {
-  var shop = Stock()
-  shop.take_in(Word(sign))
-  shop
+  var stock = Stock()
+  stock.take_in(Word(sign))
+  stock
 }
 
 fn counter_of(themes: [Str], take served: List<Text>) -> Counter {

@@ -28,8 +28,8 @@ expect [990, 999, 1000, 1240, 1249].map(till => rank_for(till))
 
 expect [1250, 1390, 1399, 1400].map(till => rank_for(till)) == [:famous, :famous, :famous, :legend]
 
-pub fn show(shop: Game, seed: Int) {
-  rank = rank_for(shop.till)
+pub fn show(game: Game, seed: Int) {
+  rank = rank_for(game.till)
   sign = Word(rank.sign)
   ui.canvas((edit frame) => neon.paint_word(edit frame, sign, sign.tubes))
   ui.column(gap: 1, () => {
@@ -39,9 +39,9 @@ pub fn show(shop: Game, seed: Int) {
       gap: 1,
       padding: (0, 1),
       border_style: border(),
-      () => street(shop.stock.sold),
+      () => street(game.stock.sold),
     )
-    centered([run("{ledger(shop.stock)}. Seed {seed}.", muted())])
+    centered([run("{ledger(game.stock)}. Seed {seed}.", muted())])
     key_row([("N", "new game"), ("R", "replay this seed"), ("Esc", "quit")])
   })
 }

@@ -49,8 +49,8 @@ pub type Game {
       and (@had_hint or not old @had_hint)
   }
 
-spec fn fits_bench(shop: Stock, sign: Word) -> Bool {
-  every kind in Kind.all { sign.tubes.count(kind) <= shop.loose(kind) }
+spec fn fits_bench(stock: Stock, sign: Word) -> Bool {
+  every kind in Kind.all { sign.tubes.count(kind) <= stock.loose(kind) }
 }
 
 spec fn Game.is_on_theme(self, sign: Word) -> Bool {
@@ -69,8 +69,8 @@ spec fn to_hang(rack: [OldSign], trade_ins: [Word]) -> [OldSign] {
 // Claims give the shop's room in numbers, so that they don't follow a slip in the code's constants.
 spec fn newest_four(signs: [OldSign]) -> [OldSign] { signs[max(signs.size - 4, 0)..] }
 
-pub spec fn rack_after_sale(shop: Stock, trade_ins: [Word]) -> [OldSign] {
-  newest_four(to_hang(shop.whole_signs(), trade_ins))
+pub spec fn rack_after_sale(stock: Stock, trade_ins: [Word]) -> [OldSign] {
+  newest_four(to_hang(stock.whole_signs(), trade_ins))
 }
 
 spec fn tubes_pushed_off(signs: [OldSign], kind: Kind) -> Int {
@@ -78,43 +78,43 @@ spec fn tubes_pushed_off(signs: [OldSign], kind: Kind) -> Int {
 }
 
 // The tubes that a sale leaves with no room, in the drawer or on the rack.
-spec fn without_room(shop: Stock, sign: Word, trade_ins: [Word], kind: Kind) -> Int {
-  max(shop.loose(kind) - sign.tubes.count(kind) - 3, 0)
-    + tubes_pushed_off(to_hang(shop.whole_signs(), trade_ins), kind)
+spec fn without_room(stock: Stock, sign: Word, trade_ins: [Word], kind: Kind) -> Int {
+  max(stock.loose(kind) - sign.tubes.count(kind) - 3, 0)
+    + tubes_pushed_off(to_hang(stock.whole_signs(), trade_ins), kind)
 }
 
-fn take_in_all(edit shop: Stock, signs: [Word]) {
-  claim shop.sold == old shop.sold and shop.drawer == old shop.drawer
+fn take_in_all(edit stock: Stock, signs: [Word]) {
+  claim stock.sold == old stock.sold and stock.drawer == old stock.drawer
   claim every kind: Kind {
-    shop.received.count(kind)
-      == (old shop.received).count(kind) + signs.sum(sign => sign.tubes.count(kind))
+    stock.received.count(kind)
+      == (old stock.received).count(kind) + signs.sum(sign => sign.tubes.count(kind))
   }
 
-  claim shop.rack == newest_four(to_hang(old shop.rack, signs))
+  claim stock.rack == newest_four(to_hang(old stock.rack, signs))
   claim every kind: Kind {
-    shop.scrap.count(kind)
-      == (old shop.scrap).count(kind) + tubes_pushed_off(to_hang(old shop.rack, signs), kind)
+    stock.scrap.count(kind)
+      == (old stock.scrap).count(kind) + tubes_pushed_off(to_hang(old stock.rack, signs), kind)
   }
 
-  claim if signs.size > 0 { holds(shop, signs[signs.size - 1].tubes) }
+  claim if signs.size > 0 { holds(stock, signs[signs.size - 1].tubes) }
 
   for at, sign in signs {
-    invariant shop.sold == old shop.sold and shop.drawer == old shop.drawer
+    invariant stock.sold == old stock.sold and stock.drawer == old stock.drawer
     invariant every kind: Kind {
-      shop.received.count(kind)
-        == (old shop.received).count(kind) + signs[..at].sum(done => done.tubes.count(kind))
+      stock.received.count(kind)
+        == (old stock.received).count(kind) + signs[..at].sum(done => done.tubes.count(kind))
     }
 
-    invariant shop.rack == newest_four(to_hang(old shop.rack, signs[..at]))
+    invariant stock.rack == newest_four(to_hang(old stock.rack, signs[..at]))
     invariant every kind: Kind {
-      shop.scrap.count(kind)
-        == (old shop.scrap).count(kind)
-          + tubes_pushed_off(to_hang(old shop.rack, signs[..at]), kind)
+      stock.scrap.count(kind)
+        == (old stock.scrap).count(kind)
+          + tubes_pushed_off(to_hang(old stock.rack, signs[..at]), kind)
     }
 
-    invariant if at > 0 { holds(shop, signs[at - 1].tubes) }
+    invariant if at > 0 { holds(stock, signs[at - 1].tubes) }
 
-    shop.take_in(sign)
+    stock.take_in(sign)
   }
 }
 
@@ -130,9 +130,9 @@ pub fn Game.new(seed: Int) -> Game {
   claim result.counter.is_filled(built_in, result.stock, []) and result.counter.chosen == 0
   claim result.counter.arrivals == result.counter.waiting.size
 
-  var rng = random.new(seed), shop = Stock()
-  take_in_all(edit shop, rng.sample(built_in.old_signs, opening_signs))
-  Game { stock: shop, counter: Counter(built_in, shop, rng) }
+  var rng = random.new(seed), stock = Stock()
+  take_in_all(edit stock, rng.sample(built_in.old_signs, opening_signs))
+  Game { stock, counter: Counter(built_in, stock, rng) }
 }
 
 // The chosen customer's order. This is none once the last sale has been made.
@@ -168,10 +168,10 @@ pub fn Game.take_hint(edit self) {
 }
 
 // Whether the old signs, all taken apart, would be short of tubes for every word in the book.
-spec fn needs_drawer(shop: Stock, theme: Theme) -> Bool {
+spec fn needs_drawer(stock: Stock, theme: Theme) -> Bool {
   every each in theme.words {
     any kind in Kind.all {
-      each.tubes.count(kind) > shop.rack.sum(sign => sign.word.tubes.count(kind))
+      each.tubes.count(kind) > stock.rack.sum(sign => sign.word.tubes.count(kind))
     }
   }
 }
@@ -235,30 +235,30 @@ spec fn Game.bonus_for(self, sign: Word) -> Int {
 }
 
 // Nobody without a star can pay the bonus.
-pub proof fn star_is_never_missing(shop: Game, sign: Word) {
-  require shop.accepts(sign)
-  claim if shop.order() is some(chosen) and shop.bonus_for(sign) > 0 {
-    has_anagram(shop.stock, chosen.theme)
+pub proof fn star_is_never_missing(game: Game, sign: Word) {
+  require game.accepts(sign)
+  claim if game.order() is some(chosen) and game.bonus_for(sign) > 0 {
+    has_anagram(game.stock, chosen.theme)
   }
 
-  if shop.order() is some(chosen) {
-    anagram.clue_matches_bench(shop.stock, chosen.theme)
+  if game.order() is some(chosen) {
+    anagram.clue_matches_bench(game.stock, chosen.theme)
     prove any each in chosen.theme.words { each.tubes == sign.tubes }
   }
 }
 
 // With no hint, following a clue earns the bonus, with a word as long as the clue says.
-pub proof fn star_never_lies(shop: Game) {
-  require not shop.had_hint
-  claim if shop.order() is some(chosen)
-      and find_clue(shop.stock, chosen.theme) is some(clue)
-      and clue.is_followed(shop.stock) {
+pub proof fn star_never_lies(game: Game) {
+  require not game.had_hint
+  claim if game.order() is some(chosen)
+      and find_clue(game.stock, chosen.theme) is some(clue)
+      and clue.is_followed(game.stock) {
     any sign in chosen.theme.words {
-      sign.text.size == clue.letters and shop.accepts(sign) and shop.bonus_for(sign) == 50
+      sign.text.size == clue.letters and game.accepts(sign) and game.bonus_for(sign) == 50
     }
   }
 
-  if shop.order() is some(chosen) { anagram.clue_matches_bench(shop.stock, chosen.theme) }
+  if game.order() is some(chosen) { anagram.clue_matches_bench(game.stock, chosen.theme) }
 }
 
 pub fn Game.refusal(self, sign: Word) -> Refusal? {

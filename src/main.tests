@@ -170,14 +170,14 @@ test "NO_COLOR leaves out every color, even gray" {
 
 // For each order of a game, the keys that sweep, take every sign apart and type a word that sells.
 fn sales_of(seed: Int) -> List<Text> {
-  var shop = Game(seed), sales = List<Text>()
+  var game = Game(seed), sales = List<Text>()
   for _ in 0..orders_per_game {
-    _ = shop.sweep()
-    for hook in 0..shop.stock.rack.size { shop.set_apart(hook, true) }
-    waiting = shop.order() else panic("the game ended early")
-    sign = waiting.theme.words.first_where(each => shop.refusal(each) is none)
+    _ = game.sweep()
+    for hook in 0..game.stock.rack.size { game.set_apart(hook, true) }
+    waiting = game.order() else panic("the game ended early")
+    sign = waiting.theme.words.first_where(each => game.refusal(each) is none)
       else panic("the player is stuck")
-    shop.sell(sign)
+    game.sell(sign)
     sales.push("*1234{sign.text}")
   }
 

@@ -1,31 +1,31 @@
 import ./game { orders_per_game, rent }
 
-fn sell(edit shop: Game, offer: Offer) {
-  place = shop.counter.waiting.find_where(each => each.theme.customer == offer.customer)
-  shop.choose(place else panic("an offer is to someone who's waiting"))
+fn sell(edit game: Game, offer: Offer) {
+  place = game.counter.waiting.find_where(each => each.theme.customer == offer.customer)
+  game.choose(place else panic("an offer is to someone who's waiting"))
 
   // The rack may hold two signs that say the same.
   var wanted = copy offer.taken_apart
-  for hook in 0..shop.stock.rack.size {
-    at = wanted.find(shop.stock.rack[hook].word)
-    shop.set_apart(hook, at is not none)
+  for hook in 0..game.stock.rack.size {
+    at = wanted.find(game.stock.rack[hook].word)
+    game.set_apart(hook, at is not none)
     if at is some(found) { _ = wanted.remove(found) }
   }
 
-  shop.sell(offer.sign)
+  game.sell(offer.sign)
 }
 
 // Takes the best sale each time, which has to pay what it says.
 fn best_takings(seed: Int) -> Int {
-  var shop = Game(seed)
-  while best_offer(shop) is some(offer) {
-    expected = shop.till + offer.pay
-    sell(edit shop, offer)
-    expect shop.till == expected
+  var game = Game(seed)
+  while best_offer(game) is some(offer) {
+    expected = game.till + offer.pay
+    sell(edit game, offer)
+    expect game.till == expected
   }
 
-  expect shop.stock.sold.size == orders_per_game
-  shop.till
+  expect game.stock.sold.size == orders_per_game
+  game.till
 }
 
 // README.md gives this count.
@@ -43,12 +43,12 @@ test "no choice of customer, signs and word beats the best offer" (
   apart: [Bool; 3],
   pick: u8,
 ) {
-  var shop = Game(seed)
-  best = best_offer(shop) else panic("the game has just begun")
-  shop.choose(pick % shop.counter.waiting.size)
-  waiting = copy shop.order() else panic("the game has just begun")
-  for hook, is_apart in apart { shop.set_apart(hook, is_apart) }
+  var game = Game(seed)
+  best = best_offer(game) else panic("the game has just begun")
+  game.choose(pick % game.counter.waiting.size)
+  waiting = copy game.order() else panic("the game has just begun")
+  for hook, is_apart in apart { game.set_apart(hook, is_apart) }
   for sign in waiting.theme.words {
-    expect shop.refusal(sign) is not none or shop.quote_for(sign).total() <= best.pay
+    expect game.refusal(sign) is not none or game.quote_for(sign).total() <= best.pay
   }
 }

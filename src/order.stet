@@ -17,17 +17,17 @@ pub data Order { theme: Theme, trade_ins: List<Word> }
 // stays vacant.
 pub fn choose_theme(
   themes: [Theme],
-  shop: Stock,
+  stock: Stock,
   served: [Text],
   waiting: [Order],
   edit rng: Rng,
 ) -> Theme? {
   claim match result {
-    some(theme) => is_next(themes, shop, served, waiting, theme)
-    none => nobody_may_come(themes, shop, served, waiting)
+    some(theme) => is_next(themes, stock, served, waiting, theme)
+    none => nobody_may_come(themes, stock, served, waiting)
   }
 
-  available = shop.on_hand()
+  available = stock.on_hand()
 
   // Each arrival shuffles all of them, and a vacancy shuffles none. That draws the same numbers
   // however the game has gone, so that a seed always brings the same trade-ins.
@@ -36,25 +36,25 @@ pub fn choose_theme(
   rng.shuffle(edit shuffled)
 
   candidates = shuffled.filter(theme => is_candidate(theme, available, served, waiting))
-  best: read Theme? = candidates.max_by(theme => priority(shop, served, theme))
+  best: read Theme? = candidates.max_by(theme => priority(stock, served, theme))
   prove every theme in themes {
-    if may_come(shop, served, waiting, theme) { candidates.has(theme) }
+    if may_come(stock, served, waiting, theme) { candidates.has(theme) }
   }
 
   prove if best is some(found) {
-    every theme in candidates { not comes_before(shop, served, theme, found) }
+    every theme in candidates { not comes_before(stock, served, theme, found) }
   }
 
   best
 }
 
-fn priority(shop: Stock, served: [Text], theme: Theme) -> (Bool, Int, Bool) {
-  claim result.0 == not served.has(theme.name) and result.1 == min(choices(shop, theme), 6)
-  claim result.2 == has_anagram(shop, theme)
+fn priority(stock: Stock, served: [Text], theme: Theme) -> (Bool, Int, Bool) {
+  claim result.0 == not served.has(theme.name) and result.1 == min(choices(stock, theme), 6)
+  claim result.2 == has_anagram(stock, theme)
 
-  available = shop.on_hand()
+  available = stock.on_hand()
   in_reach = theme.words.count(each => available.covers(each.tubes))
-  (not served.has(theme.name), min(in_reach, fair_choice), has_star(shop, theme))
+  (not served.has(theme.name), min(in_reach, fair_choice), has_star(stock, theme))
 }
 
 fn is_candidate(theme: Theme, available: Tubes, served: [Text], waiting: [Order]) -> Bool {
@@ -63,52 +63,52 @@ fn is_candidate(theme: Theme, available: Tubes, served: [Text], waiting: [Order]
     and (waiting.is_empty() or not served.has(theme.name))
 }
 
-spec fn may_come(shop: Stock, served: [Text], waiting: [Order], theme: Theme) -> Bool {
-  can_serve(shop, theme)
+spec fn may_come(stock: Stock, served: [Text], waiting: [Order], theme: Theme) -> Bool {
+  can_serve(stock, theme)
     and (every each in waiting { each.theme.name != theme.name })
     and if served.has(theme.name) { waiting.size == 0 }
 }
 
 pub spec fn nobody_may_come(
   themes: [Theme],
-  shop: Stock,
+  stock: Stock,
   served: [Text],
   waiting: [Order],
 ) -> Bool {
-  every theme in themes { not may_come(shop, served, waiting, theme) }
+  every theme in themes { not may_come(stock, served, waiting, theme) }
 }
 
 // Whether this customer may come, and nobody else who may has a better right to.
 pub spec fn is_next(
   themes: [Theme],
-  shop: Stock,
+  stock: Stock,
   served: [Text],
   waiting: [Order],
   theme: Theme,
 ) -> Bool {
-  themes.has(theme) and may_come(shop, served, waiting, theme) and every other in themes {
-    if may_come(shop, served, waiting, other) { not comes_before(shop, served, other, theme) }
+  themes.has(theme) and may_come(stock, served, waiting, theme) and every other in themes {
+    if may_come(stock, served, waiting, other) { not comes_before(stock, served, other, theme) }
   }
 }
 
 // A new customer comes first, then one with more words in reach, up to six, and then a star.
-spec fn comes_before(shop: Stock, served: [Text], one: Theme, other: Theme) -> Bool {
+spec fn comes_before(stock: Stock, served: [Text], one: Theme, other: Theme) -> Bool {
   if served.has(one.name) != served.has(other.name) { return served.has(other.name) }
-  lead = min(choices(shop, one), 6) - min(choices(shop, other), 6)
-  lead > 0 or (lead == 0 and has_anagram(shop, one) and not has_anagram(shop, other))
+  lead = min(choices(stock, one), 6) - min(choices(stock, other), 6)
+  lead > 0 or (lead == 0 and has_anagram(stock, one) and not has_anagram(stock, other))
 }
 
-pub spec fn can_serve(shop: Stock, theme: Theme) -> Bool {
-  any each in theme.words { holds(shop, each.tubes) }
+pub spec fn can_serve(stock: Stock, theme: Theme) -> Bool {
+  any each in theme.words { holds(stock, each.tubes) }
 }
 
-spec fn choices(shop: Stock, theme: Theme) -> Int {
-  theme.words.count(each => holds(shop, each.tubes))
+spec fn choices(stock: Stock, theme: Theme) -> Int {
+  theme.words.count(each => holds(stock, each.tubes))
 }
 
-pub spec fn holds(shop: Stock, needed: Tubes) -> Bool {
-  needed.long <= shop.held(:long)
-    and needed.short <= shop.held(:short)
-    and needed.diagonal <= shop.held(:diagonal)
-    and needed.curve <= shop.held(:curve)
+pub spec fn holds(stock: Stock, needed: Tubes) -> Bool {
+  needed.long <= stock.held(:long)
+    and needed.short <= stock.held(:short)
+    and needed.diagonal <= stock.held(:diagonal)
+    and needed.curve <= stock.held(:curve)
 }

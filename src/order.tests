@@ -9,9 +9,9 @@ const themes = [
 ]
 
 fn shop_with(sign: Str) -> Stock {
-  var shop = Stock()
-  shop.take_in(Word(sign))
-  shop
+  var stock = Stock()
+  stock.take_in(Word(sign))
+  stock
 }
 
 fn chosen(served: [Text], seed: u8, waiting: [Order] = []) -> Text? {

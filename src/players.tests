@@ -7,10 +7,10 @@ import ./tubes { Tubes }
 import ./view
 import ./word { Word }
 
-pub data Player { state: App, session: ui.Session }
+pub data Player { app: App, session: ui.Session }
 
 pub fn Player.new(seed: Int = 1, size: (Int, Int) = (80, 24)) -> Player {
-  Player { state: App { ..App(seed), shows_help: false }, session: ui.Session.new(size) }
+  Player { app: App { ..App(seed), shows_help: false }, session: ui.Session.new(size) }
 }
 
 // Returns the text on the screen after these keys.
@@ -20,8 +20,8 @@ pub fn Player.press(edit self, keys: Str) -> Text {
 }
 
 pub fn Player.frame(edit self) -> Frame {
-  edit state = @state
-  @session.render((edit provider) => with ui.View = edit provider { view.show(edit state) })
+  edit app = @app
+  @session.render((edit provider) => with ui.View = edit provider { view.show(edit app) })
 }
 
 pub const left_key = "\x1b[D"

@@ -28,25 +28,25 @@ fn paint_sale(edit frame: Frame, sold: Receipt) {
   neon.paint_strokes(edit frame, flight.in_flight(from, to, height, progress))
 }
 
-pub fn show(sold: Receipt, shop: Game) {
+pub fn show(sold: Receipt, game: Game) {
   sign = sold.sale.sign
   line([run("{sold.order.theme.customer}: ", accent), run("“{sign.text}! {thanks(sold.quote)}”")])
   ui.canvas((edit frame) => paint_sale(edit frame, sold))
   ui.panel("Receipt", padding: (1, 0), border_style: border(), () => {
     entry("Paid", payment(sold.quote))
     entry("Made from", [run(sources(sold.sale.taken_apart))])
-    entry("In drawer", [run(shop.stock.drawer.in_words())])
+    entry("In drawer", [run(game.stock.drawer.in_words())])
     entry("Scrapped", [run(sold.scrapped.in_words())])
     entry("Traded in", [run(sources(sold.order.trade_ins))])
-    entry("Ledger", [run(ledger(shop.stock))])
+    entry("Ledger", [run(ledger(game.stock))])
     entry("Best sale", comparison(sold))
-    if not shop.counter.walked_out.is_empty() {
-      entry("Counter", walk_outs(shop.counter.walked_out))
+    if not game.counter.walked_out.is_empty() {
+      entry("Counter", walk_outs(game.counter.walked_out))
     }
   })
 
   key_row([
-    ("Enter", if shop.order() is none { "close up" } else { "next customer" }),
+    ("Enter", if game.order() is none { "close up" } else { "next customer" }),
     ("Esc", "quit"),
   ])
 }

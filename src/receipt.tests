@@ -4,7 +4,7 @@ import ./players { Player, counter_of, left_key, right_key }
 test "once the tubes have landed, the wall shows just the sign that was sold, all lit" {
   var player = Player(), shown = Frame.new((78, 12)), expected = Frame.new((78, 12))
   _ = player.press("12bingo\r")
-  sold = player.state.receipt else panic("BINGO sells")
+  sold = player.app.receipt else panic("BINGO sells")
   paint_sale(edit shown, Receipt { ..sold, beats: flight_beats })
   neon.paint_word(edit expected, Word("BINGO"), Word("BINGO").tubes)
   expect shown.text() == expected.text()
@@ -32,14 +32,14 @@ test "someone with no word in reach walks out with their trade-ins" {
   expect slip.contains("Mr. Pluvio walked out")
 
   next = counter_of(player.press("\r"))
-  expect player.state.shop.stock.rack.map(sign => sign.word.text) == ["SPA"]
+  expect player.app.game.stock.rack.map(sign => sign.word.text) == ["SPA"]
   expect next[0].starts_with("▸ clothes") and next[1].starts_with("animals")
 }
 
 test "the longest receipt fits, with letters as large as ever" {
   var player = Player(11)
   _ = player.press("123tequila\r")
-  edit sold = player.state.receipt else panic("TEQUILA sells")
+  edit sold = player.app.receipt else panic("TEQUILA sells")
   signs = List.filled(4, Word("VACANCY"))
   sold.best = Offer {
     customer: "Monsieur Yves",

@@ -10,7 +10,7 @@ test "a word runs short until enough signs are apart" {
   expect player.press("1bingo").contains("BINGO_ lacks 2 curves.")
   expect player.press("\r").contains("curves      5/3  (((××")
   expect player.press("2").contains("BINGO_ sells for $50, and scraps 3 tubes")
-  expect player.press("2").contains("lacks") and player.state.shop.till == 0
+  expect player.press("2").contains("lacks") and player.app.game.till == 0
 }
 
 test "a sale pays and scraps what was quoted" {
@@ -23,13 +23,13 @@ test "only a whole word from the customer's theme sells" {
   var player = Player()
   expect player.press("123bin").contains("BIN_ Keep typing.")
   expect player.press("\r").contains("BIN_ isn't in the book for games.")
-  expect player.press(" owl\r").contains("OWL_ isn't in the book") and player.state.shop.till == 0
+  expect player.press(" owl\r").contains("OWL_ isn't in the book") and player.app.game.till == 0
 }
 
 test "a word has up to nine letters, and other keys are ignored" {
   var player = Player()
   _ = player.press("\x7f\raBé-409cdefghijkl\x7f")
-  expect player.state.typed.text == "ABCDEFGH" and player.state.shop.stock.bench().total() == 0
+  expect player.app.typed.text == "ABCDEFGH" and player.app.game.stock.bench().total() == 0
 }
 
 test "Backspace takes back just the last letter" {
@@ -37,7 +37,7 @@ test "Backspace takes back just the last letter" {
   _ = player.press("chocolate")
   for left in reverse 0..9 {
     _ = player.press("\x7f")
-    expect player.state.typed.text == "CHOCOLATE"[..left]
+    expect player.app.typed.text == "CHOCOLATE"[..left]
   }
 }
 
@@ -50,8 +50,8 @@ test "pasted text is ignored, and Ctrl-U clears just the word" {
   var player = Player()
   pasted = player.press("2dar\x1b[200~ts\n\x1b[201~")
   expect pasted.contains("DAR_ Keep typing.") and pasted.contains("Sold 0/12")
-  expect not player.press("\x15").contains("DAR_") and player.state.typed.text == ""
-  expect player.state.shop.stock.signs_apart() == [Word("SALON")]
+  expect not player.press("\x15").contains("DAR_") and player.app.typed.text == ""
+  expect player.app.game.stock.signs_apart() == [Word("SALON")]
 }
 
 test "a key does the same however the terminal sends it" {
@@ -71,7 +71,7 @@ test "a key does the same however the terminal sends it" {
   var player = Player(), twin = Player()
   _ = player.press(before)
   _ = twin.press(before)
-  expect twin.press(other) == player.press(usual) and twin.state.typed == player.state.typed
+  expect twin.press(other) == player.press(usual) and twin.app.typed == player.app.typed
 }
 
 test "the book narrows to what's typed, and scrolls to its end" {
@@ -116,7 +116,7 @@ test "the receipt accounts for every tube, and waits for Enter" {
 
   next = player.press("\r")
   expect next.contains("1 BARBER") and next.contains("2 SALE") and not next.contains("apart →")
-  expect player.state.typed.text == "" and not player.state.shop.had_hint
+  expect player.app.typed.text == "" and not player.app.game.had_hint
 }
 
 test "the tubes fly for under two seconds, and then the screen is still" {
@@ -135,18 +135,18 @@ test "the tubes fly for under two seconds, and then the screen is still" {
 fn Player.serve_all(edit self, is_careful: Bool) {
   for served in 0..orders_per_game {
     if served > 0 { _ = @press("\r") }
-    best = best_offer(@state.shop) else panic("the game ended early")
-    place = @state.shop.counter.waiting.find_where(each => each.theme.customer == best.customer)
+    best = best_offer(@app.game) else panic("the game ended early")
+    place = @app.game.counter.waiting.find_where(each => each.theme.customer == best.customer)
     if is_careful {
       _ = @press(right_key.repeat(place else panic("the buyer is waiting")))
     }
 
-    for hook, sign in copy @state.shop.stock.rack {
+    for hook, sign in copy @app.game.stock.rack {
       if best.taken_apart.has(sign.word) or not is_careful { _ = @press("{hook + 1}") }
     }
 
-    waiting = @state.shop.order() else panic("there's an offer")
-    fitting = waiting.theme.words.filter(each => @state.shop.refusal(each) is none)
+    waiting = @app.game.order() else panic("there's an offer")
+    fitting = waiting.theme.words.filter(each => @app.game.refusal(each) is none)
     shortest = fitting.min_by(each => each.text.size) else panic("nothing fits")
     _ = @press("{if is_careful { best.sign.text } else { shortest.text }}\r")
   }
@@ -159,11 +159,11 @@ fn Player.finish(edit self, is_careful: Bool) -> Text {
 
 test "a careful player makes the rent, and N starts another game" {
   var player = Player()
-  expect player.finish(true).contains("Your street") and player.state.shop.till >= rent
+  expect player.finish(true).contains("Your street") and player.app.game.till >= rent
   expect not player.press("\r").contains("landlord")
-  expect player.press("n").contains("Sold 0/12") and player.state.seed == 2
-  expect player.state.shop.stock == Game(2).stock
-  expect player.state.shop.counter.waiting == Game(2).counter.waiting
+  expect player.press("n").contains("Sold 0/12") and player.app.seed == 2
+  expect player.app.game.stock == Game(2).stock
+  expect player.app.game.counter.waiting == Game(2).counter.waiting
 }
 
 test "a wasteful player is evicted, and R starts the same game again" {
@@ -209,7 +209,7 @@ test "Esc asks before it throws away a sale" {
   var player = Player()
   expect player.press("12bingo\r\r\x1b").contains("Shut the shop?")
   expect not player.press(each("n", "N", "\x1b")).contains("Shut the shop?")
-  expect not player.session.has_quit() and player.state.typed.text == ""
+  expect not player.session.has_quit() and player.app.typed.text == ""
   _ = player.press("\x1b{each("y", "Y")}")
   expect player.session.has_quit()
 }
@@ -230,21 +230,21 @@ test "Esc doesn't ask once the ending is shown" {
 test "no key reaches the shop through the help page or the quit dialog" {
   var player = Player()
   _ = player.press("12bingo\r\r{each("\t", "\x1b")}")
-  before = copy player.state
+  before = copy player.app
   _ = player.press("1?ace{right_key}")
-  expect player.state.shop.stock == before.shop.stock and player.state.typed == before.typed
-  expect not player.state.shop.had_hint and player.state.shop.counter.chosen == 0
+  expect player.app.game.stock == before.game.stock and player.app.typed == before.typed
+  expect not player.app.game.had_hint and player.app.game.counter.chosen == 0
 }
 
 test "* does nothing on the receipt, the help page or the quit dialog" {
   var player = Player()
   for keys in ["2ski\r", "\r\t", "\t\x1b"] { expect player.press(keys) == player.press("*") }
-  expect player.press("n").contains("Scrap 0 ") and player.state.shop.stock.drawer.total() == 6
+  expect player.press("n").contains("Scrap 0 ") and player.app.game.stock.drawer.total() == 6
 }
 
 test "* does nothing at the ending" {
   var player = Player()
-  expect player.finish(false) == player.press("*") and player.state.shop.stock.drawer.total() > 0
+  expect player.finish(false) == player.press("*") and player.app.game.stock.drawer.total() > 0
 }
 
 test "a whole game can be played at any size" {
@@ -252,7 +252,7 @@ test "a whole game can be played at any size" {
   _ = player.press("\t")
   _ = player.press("\t")
   _ = player.finish(false)
-  expect player.state.shop.order() is none
+  expect player.app.game.order() is none
 }
 
 fn is_braille(part: Char) -> Bool { 0x2800 <= Int(part) <= 0x28ff }
@@ -274,8 +274,8 @@ test "nothing is cut off at 80 by 24, and a larger screen shows as much" {
     expect_as_much(roomy.press(keys), standard.press(keys))
   }
 
-  roomy.state = App { ..App(1), shows_help: false }
-  standard.state = roomy.state
+  roomy.app = App { ..App(1), shows_help: false }
+  standard.app = roomy.app
   expect_as_much(roomy.finish(false), standard.finish(false))
 }
 
@@ -284,9 +284,8 @@ test "no keys lose a tube or leave the customer without a word" (seed: Int, choi
   keys = ["1", "2", "3", "4", "\r", "\r", " ", "?", "*", "q", "\x7f", "\t"] + arrows
   var player = Player(seed, (40, 16))
   for choice in choices {
-    waiting = player.state.shop.order() else return
-    fitting =
-      waiting.theme.words.filter(each => player.state.shop.stock.on_hand().covers(each.tubes))
+    waiting = player.app.game.order() else return
+    fitting = waiting.theme.words.filter(each => player.app.game.stock.on_hand().covers(each.tubes))
     expect not fitting.is_empty()
     typed = if choice % 5 == 0 {
       " {fitting[choice % fitting.size].text}\r"
@@ -296,7 +295,7 @@ test "no keys lose a tube or leave the customer without a word" (seed: Int, choi
 
     _ = player.press(typed)
 
-    held = player.state.shop.stock
+    held = player.app.game.stock
     in_signs = held.sold.sum(sign => sign.tubes.total())
     expect held.received.total() == held.on_hand().total() + in_signs + held.scrap.total()
   }
@@ -311,5 +310,5 @@ test "after a hint, the receipt still says what could have been earned" {
 test "Esc clears a word before it quits" {
   var player = Player()
   _ = player.press("bin\x1b")
-  expect player.state.typed.text == "" and not player.session.has_quit()
+  expect player.app.typed.text == "" and not player.session.has_quit()
 }

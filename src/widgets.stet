@@ -33,8 +33,8 @@ pub fn payment(paid: Quote) -> List<Run> {
 }
 
 // Accounts for every tube that has come into the shop.
-pub fn ledger(shop: Stock) -> Text {
-  in_signs = shop.sold.sum(sign => sign.tubes.total())
-  "{shop.received.total()} tubes taken in = {shop.on_hand().total()} in stock"
-    + " + {in_signs} sold + {shop.scrap.total()} scrap"
+pub fn ledger(stock: Stock) -> Text {
+  in_signs = stock.sold.sum(sign => sign.tubes.total())
+  "{stock.received.total()} tubes taken in = {stock.on_hand().total()} in stock"
+    + " + {in_signs} sold + {stock.scrap.total()} scrap"
 }

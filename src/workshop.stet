@@ -8,7 +8,7 @@ import ./game { Game, Sweep }
 import ./neon
 import ./order { Order }
 import ./palette { accent, bad, border, good, money, muted, plain, strong }
-import ./stock { Stock }
+import ./stock { Stock, rack_hooks }
 import ./strokes
 import ./tubes { Kind, Tubes }
 import ./widgets { centered, key_row, line, payment, run }
@@ -21,39 +21,39 @@ const label_columns = 11
 const columns_per_customer = 22
 
 // Returns false for a key that means nothing here.
-pub fn handle(edit state: App, event: Event) -> Bool {
+pub fn handle(edit app: App, event: Event) -> Bool {
   match event {
     :key(:char(letter), :plain | :shift) if letter is 'a'..='z' | 'A'..='Z' =>
-      state.type_letter(letter)
-    :key(:char(digit), :plain) if digit is '1'..='9' => state.toggle_sign(Int(digit) - Int('1'))
-    :key(:left, _) => state.choose_neighbor(-1)
-    :key(:right, _) => state.choose_neighbor(1)
-    :key(:backspace, _) | :key(:char('h'), :ctrl) => state.delete_letter()
-    :key(:char(' '), :plain) | :key(:char('u'), :ctrl) => state.clear_word()
-    :key(:char('?'), _) => state.shop.take_hint()
-    :key(:char('*'), :plain | :shift) => state.sweep()
-    :key(:escape, _) if not state.typed.text.is_empty() => state.clear_word()
-    :key(:enter, _) => state.sell()
+      app.type_letter(letter)
+    :key(:char(digit), :plain) if digit is '1'..='9' => app.toggle_sign(Int(digit) - Int('1'))
+    :key(:left, _) => app.choose_neighbor(-1)
+    :key(:right, _) => app.choose_neighbor(1)
+    :key(:backspace, _) | :key(:char('h'), :ctrl) => app.delete_letter()
+    :key(:char(' '), :plain) | :key(:char('u'), :ctrl) => app.clear_word()
+    :key(:char('?'), _) => app.game.take_hint()
+    :key(:char('*'), :plain | :shift) => app.sweep()
+    :key(:escape, _) if not app.typed.text.is_empty() => app.clear_word()
+    :key(:enter, _) => app.sell()
     else => return false
   }
 
   true
 }
 
-pub fn show(state: App, waiting: Order, rows: Size) {
-  counter(state.shop)
-  customer(state.shop.stock, waiting)
-  ui.canvas((edit frame) => paint_wall(edit frame, state.typed, state.shop.stock))
-  centered(verdict(state, waiting))
+pub fn show(app: App, waiting: Order, rows: Size) {
+  counter(app.game)
+  customer(app.game.stock, waiting)
+  ui.canvas((edit frame) => paint_wall(edit frame, app.typed, app.game.stock))
+  centered(verdict(app, waiting))
   ui.row(height: :fixed(6), () => {
-    ui.panel("Old signs", width: :fill, border_style: border(), () => rack(state.shop.stock))
+    ui.panel("Old signs", width: :fill, border_style: border(), () => rack(app.game.stock))
     ui.panel("Bench: need/have", width: :fill, border_style: border(), () => {
-      for kind in Kind.all { bench_row(state.shop, state.typed, kind) }
+      for kind in Kind.all { bench_row(app.game, app.typed, kind) }
     })
   })
 
-  book.show(state.shop, waiting.theme, state.typed.text, (rows - rows_without_book).clamp(3, 10))
-  if state.last_sweep is some(outcome) { return centered([sweep_report(outcome)]) }
+  book.show(app.game, waiting.theme, app.typed.text, (rows - rows_without_book).clamp(3, 10))
+  if app.last_sweep is some(outcome) { return centered([sweep_report(outcome)]) }
 
   key_row([
     ("1-4", "signs"),
@@ -75,20 +75,20 @@ fn sweep_report(outcome: Sweep) -> Run {
 }
 
 // A column for each customer, with their theme and any star above their trade-ins.
-fn counter(shop: Game) {
+fn counter(game: Game) {
   ui.row(() => {
     ui.column(width: :fixed(label_columns), () => {
       line([run("←→", strong), run(" choose", muted())])
       line([run("Trades in", muted())])
     })
 
-    for place, waiting in shop.counter.waiting {
-      is_chosen = place == shop.counter.chosen
+    for place, waiting in game.counter.waiting {
+      is_chosen = place == game.counter.chosen
       name = run(
         "{if is_chosen { "▸" } else { " " }} {waiting.theme.name}",
         if is_chosen { accent } else { plain },
       )
-      star = run(if has_star(shop.stock, waiting.theme) { " {palette.star}" } else { "" }, money)
+      star = run(if has_star(game.stock, waiting.theme) { " {palette.star}" } else { "" }, money)
       signs = waiting.trade_ins.map(sign => sign.text).join(" and ")
       ui.column(width: :fixed(columns_per_customer), () => {
         line([name, star])
@@ -99,39 +99,39 @@ fn counter(shop: Game) {
 }
 
 // There's no row to spare at 80 by 24, so the drawer shares the clue's.
-fn customer(shop: Stock, waiting: Order) {
+fn customer(stock: Stock, waiting: Order) {
   line([run("{waiting.theme.customer}: ", accent), run("“{waiting.theme.request}”")])
   ui.row(gap: 1, () => {
-    ui.label(find_clue(shop, waiting.theme)?.in_words(shop) else "", style: money, width: :fill)
-    line([run("Drawer", muted())] + tube_counts(shop.drawer))
+    ui.label(find_clue(stock, waiting.theme)?.in_words(stock) else "", style: money, width: :fill)
+    line([run("Drawer", muted())] + tube_counts(stock.drawer))
     line([run(" *", strong), run(" sweep", muted())])
   })
 }
 
 // Until something is typed, the wall shows the signs that are apart, or else the oldest one, unlit.
-fn paint_wall(edit frame: Frame, typed: Word, shop: Stock) {
-  if not typed.text.is_empty() { return neon.paint_word(edit frame, typed, shop.bench()) }
+fn paint_wall(edit frame: Frame, typed: Word, stock: Stock) {
+  if not typed.text.is_empty() { return neon.paint_word(edit frame, typed, stock.bench()) }
 
-  apart = shop.signs_apart()
+  apart = stock.signs_apart()
   is_lit = not apart.is_empty()
-  shown = if is_lit { take apart } else { shop.rack.first_items(1).map(sign => sign.word) }
+  shown = if is_lit { take apart } else { stock.rack.first_items(1).map(sign => sign.word) }
   (width, height) = neon.extent(frame)
   neon.paint_strokes(edit frame, strokes.lay_out_row(shown, width, height), is_lit)
 }
 
 // What Enter would do.
-fn verdict(state: App, waiting: Order) -> List<Run> {
-  sign = state.typed
+fn verdict(app: App, waiting: Order) -> List<Run> {
+  sign = app.typed
   if sign.text.is_empty() {
-    style = if state.was_refused { bad } else { plain }
+    style = if app.was_refused { bad } else { plain }
     return [run("Press an old sign's number to take it apart, and type a word.", style)]
   }
 
-  missing = sign.tubes.beyond(state.shop.stock.bench())
+  missing = sign.tubes.beyond(app.game.stock.bench())
   is_started = waiting.theme.words.any(each => each.text.starts_with(sign.text))
-  remark: List<Run> = if state.shop.refusal(sign) is none {
-    terms(state.shop, sign)
-  } else if not is_started or (state.was_refused and not waiting.theme.has(sign.text)) {
+  remark: List<Run> = if app.game.refusal(sign) is none {
+    terms(app.game, sign)
+  } else if not is_started or (app.was_refused and not waiting.theme.has(sign.text)) {
     [run("isn't in the book for {waiting.theme.name}.", bad)]
   } else if missing.total() > 0 {
     [run("lacks {missing.in_words()}.", bad)]
@@ -142,9 +142,9 @@ fn verdict(state: App, waiting: Order) -> List<Run> {
   [run("{sign.text}_ ", strong)] + remark
 }
 
-fn terms(shop: Game, sign: Word) -> List<Run> {
-  var runs = [run("sells for ", good)] + payment(shop.quote_for(sign))
-  scrapped = shop.scrap_from(sign).total()
+fn terms(game: Game, sign: Word) -> List<Run> {
+  var runs = [run("sells for ", good)] + payment(game.quote_for(sign))
+  scrapped = game.scrap_from(sign).total()
   if scrapped > 0 {
     runs.push(run(", and scraps {scrapped.with_noun("tube", "tubes")}", muted()))
   }
@@ -152,9 +152,9 @@ fn terms(shop: Game, sign: Word) -> List<Run> {
   runs
 }
 
-fn rack(shop: Stock) {
-  for hook in 0..stock.rack_hooks {
-    sign = shop.rack.get(hook) else {
+fn rack(stock: Stock) {
+  for hook in 0..rack_hooks {
+    sign = stock.rack.get(hook) else {
       line([run(" {hook + 1} ·", border())])
       continue
     }
@@ -174,8 +174,8 @@ fn tube_counts(pile: Tubes) -> List<Run> {
 }
 
 // The tubes that the word uses are lit, spare ones are gray, and missing ones are crosses.
-fn bench_row(shop: Game, sign: Word, kind: Kind) {
-  have = shop.stock.bench().count(kind)
+fn bench_row(game: Game, sign: Word, kind: Kind) {
+  have = game.stock.bench().count(kind)
   need = sign.tubes.count(kind)
   used = min(have, need)
   style = if need > have { bad } else if need == have and have > 0 { good } else { plain }

@@ -30,7 +30,7 @@ fn wall_with_signs(texts: [Str], is_lit: Bool) -> Text {
 fn idle_wall_after(keys: Str) -> Text {
   var player = Player(), frame = Frame.new((78, 7))
   _ = player.press(keys)
-  paint_wall(edit frame, player.state.typed, player.state.shop.stock)
+  paint_wall(edit frame, player.app.typed, player.app.game.stock)
   frame.text()
 }
 
@@ -62,7 +62,7 @@ test "following a clue earns the bonus, and the others move left" {
   expect player.press("1tram\r").contains("Paid       $40 + $40 tip + $50 anagram bonus")
 
   next = player.press("\r")
-  expect player.state.shop.stock.rack.map(sign => sign.word.text) == ["GROCERY", "RADIO", "ROOMS"]
+  expect player.app.game.stock.rack.map(sign => sign.word.text) == ["GROCERY", "RADIO", "ROOMS"]
   expect counter_of(next)[..2] == ["▸ {counter_of(opening)[1]}", counter_of(opening)[2]]
   expect trade_ins_of(next)[2] == "OPEN" and not next.contains("★") and clue_of(next) == ""
 }
@@ -130,7 +130,7 @@ test "a star outlasts an anagram, but leftovers can spoil it" {
   expect player.clue_for("Madame Zora") == "Anagram: 8 letters from BARBER"
 
   expect other.press("2ski\r").contains("Till $30 ")
-  expect other.state.shop.stock.drawer == Tubes { long: 1, short: 2, diagonal: 1, curve: 2 }
+  expect other.app.game.stock.drawer == Tubes { long: 1, short: 2, diagonal: 1, curve: 2 }
   expect counter_of(other.press("\r"))[0] == "▸ magic: BAR" and other.clue_for("Madame Zora") == ""
 }
 
@@ -146,7 +146,7 @@ test "a customer who comes back waits alone, and the arrows do nothing" {
   var player = Player(3393)
   expect player.press("123waistcoat\r").contains("Monsieur Yves: “WAISTCOAT!")
   alone = player.press("\r{right_key}{right_key}1resort\r\r")
-  expect player.state.shop.stock.on_hand() == Word("SPA").tubes
+  expect player.app.game.stock.on_hand() == Word("SPA").tubes
   expect counter_of(alone).size == 1 and counter_of(alone)[0].starts_with("▸ clothes: ")
   expect player.press(each(left_key, right_key)) == alone
   expect page_of(player.press("1?")).contains("│ CAP anorak ")
