@@ -128,12 +128,14 @@ spec fn is_apart(stock: Stock, hook: Int) -> Bool {
   0 <= hook < stock.rack.size and stock.rack[hook].is_apart
 }
 
-spec fn signs_apart(stock: Stock) -> Choice {
+spec fn current_choice(stock: Stock) -> Choice {
   [is_apart(stock, 0), is_apart(stock, 1), is_apart(stock, 2), is_apart(stock, 3)]
 }
 
 proof fn bench_is_a_choice(stock: Stock, kind: Kind) {
-  claim stock.loose(kind) == offered(stock, signs_apart(stock), kind) by { cases stock.rack.size }
+  claim stock.loose(kind) == offered(stock, current_choice(stock), kind) by {
+    cases stock.rack.size
+  }
 }
 
 // A word that leaves the bench bare is always found, and a clue that's followed leaves one.
@@ -144,7 +146,7 @@ pub proof fn clue_matches_bench(stock: Stock, theme: Theme) {
   }
 
   prove every kind: Kind {
-    stock.loose(kind) == offered(stock, signs_apart(stock), kind)
+    stock.loose(kind) == offered(stock, current_choice(stock), kind)
   } by {
     bench_is_a_choice(stock, kind)
   }

@@ -99,8 +99,8 @@ pub fn App.sell(edit self) {
   // stock that the sale left.
   claim if was.accepts(sign) { @game.counter.chosen == 0 }
   claim if was.accepts(sign) { @typed.text == "" and not @game.had_hint }
-  claim if was.accepts(sign) and was.order() is some(filled) {
-    @game.stock.rack == rack_after_sale(was.stock, filled.trade_ins)
+  claim if was.accepts(sign) and was.order() is some(order) {
+    @game.stock.rack == rack_after_sale(was.stock, order.trade_ins)
   }
 
   claim if was.accepts(sign) {
@@ -111,19 +111,19 @@ pub fn App.sell(edit self) {
 
   // The receipt has the sale that was made, with what it paid and what it scrapped.
   claim if was.accepts(sign) { @receipt is not none }
-  claim if was.accepts(sign) and @receipt is some(slip) {
-    slip.quote == was.quote_for(sign) and @game.till == was.till + slip.quote.total()
+  claim if was.accepts(sign) and @receipt is some(receipt) {
+    receipt.quote == was.quote_for(sign) and @game.till == was.till + receipt.quote.total()
   }
 
-  claim if was.accepts(sign) and @receipt is some(slip) {
+  claim if was.accepts(sign) and @receipt is some(receipt) {
     every kind: Kind {
-      @game.stock.scrap.count(kind) == was.stock.scrap.count(kind) + slip.scrapped.count(kind)
+      @game.stock.scrap.count(kind) == was.stock.scrap.count(kind) + receipt.scrapped.count(kind)
     }
   }
 
-  claim if was.accepts(sign) and @receipt is some(slip) {
-    was.order() == slip.order
-      and slip.sale.sign == sign
+  claim if was.accepts(sign) and @receipt is some(receipt) {
+    was.order() == receipt.order
+      and receipt.sale.sign == sign
       and @game.stock.sold == was.stock.sold + [sign]
   }
 

@@ -81,7 +81,7 @@ fn Model.plans(self, theme: Theme) -> List<Plan> {
 
 fn Model.worth(self, plan: Plan) -> Int { pay(plan.sign, @bench(plan.apart), false).total() }
 
-fn Model.after_sale(self, plan: Plan, filled: Order, had_hint: Bool) -> Model {
+fn Model.after_sale(self, plan: Plan, order: Order, had_hint: Bool) -> Model {
   bench = @bench(plan.apart)
   var drawer = List<Kind>(), scrap = copy @scrap, rack = List<Word>()
   for tube in without(bench, pieces([plan.sign])) {
@@ -92,12 +92,12 @@ fn Model.after_sale(self, plan: Plan, filled: Order, had_hint: Bool) -> Model {
     if not plan.apart.has(hook) { rack.push(sign) }
   }
 
-  rack += filled.trade_ins
+  rack += order.trade_ins
   while rack.size > 4 { scrap += pieces([rack.remove(0)]) }
 
   till = @till + pay(plan.sign, bench, had_hint).total()
-  served = @served + [filled.theme.name]
-  others = @waiting.filter(each => each.theme.name != filled.theme.name and served.size < 12)
+  served = @served + [order.theme.name]
+  others = @waiting.filter(each => each.theme.name != order.theme.name and served.size < 12)
   everything = drawer + pieces(rack)
   waiting = others.filter(each => not fitting(each.theme, everything).is_empty())
   gone = others.filter(each => fitting(each.theme, everything).is_empty())
@@ -147,15 +147,15 @@ fn Model.favorites(self) -> List<Theme> {
 }
 
 // Checks the game's arrivals one at a time, and lets them in.
-fn Model.admit(edit self, counter: [Order]) {
-  expect 1 <= counter.size <= 3 and counter.first_items(@waiting.size) == @waiting
-  for arrival in counter[@waiting.size..] {
+fn Model.admit(edit self, waiting: [Order]) {
+  expect 1 <= waiting.size <= 3 and waiting.first_items(@waiting.size) == @waiting
+  for arrival in waiting[@waiting.size..] {
     expect @favorites().has(arrival.theme) and arrival.trade_ins.size == [1, 1, 2][@arrivals % 3]
     @waiting.push(arrival)
     @arrivals += 1
   }
 
-  expect counter.size == 3 or @favorites().is_empty()
+  expect waiting.size == 3 or @favorites().is_empty()
 }
 
 // Scrolls through the book, which has to list just the theme's words, and mark those that it
@@ -197,8 +197,8 @@ fn Model.check_counter(self, screen: Str, chosen: Order) {
 }
 
 // The word may be any of the theme's, whether or not it fits.
-fn Model.check_workshop(self, screen: Str, plan: Plan, waiting: Order, had_hint: Bool) {
-  @check_counter(screen, waiting)
+fn Model.check_workshop(self, screen: Str, plan: Plan, order: Order, had_hint: Bool) {
+  @check_counter(screen, order)
   expect says(screen, @heading())
   for hook, sign in @rack {
     status = if plan.apart.has(hook) { "apart →" } else { "whole" }
@@ -216,7 +216,7 @@ fn Model.check_workshop(self, screen: Str, plan: Plan, waiting: Order, had_hint:
 
   // Nothing is cut off, except that the bench has room to draw only 19 tubes of a kind.
   expect screen.count("…") == Kind.all.count(kind => tally(bench).count(kind) > 19)
-  expect says(screen, "{plan.sign.text}_ {@verdict(plan, waiting, had_hint)}")
+  expect says(screen, "{plan.sign.text}_ {@verdict(plan, order, had_hint)}")
 }
 
 // Sweeps with any customer, signs and word, and then puts those back. Returns the screen's message.
@@ -243,13 +243,13 @@ fn Model.heading(self) -> Text {
   "SECONDHAND NEON Sold {@served.size}/12 Scrap {@scrap.size} Till ${till} of $1,000 rent"
 }
 
-fn Model.verdict(self, plan: Plan, waiting: Order, had_hint: Bool) -> Text {
+fn Model.verdict(self, plan: Plan, order: Order, had_hint: Bool) -> Text {
   bench = @bench(plan.apart)
   missing = without(pieces([plan.sign]), bench)
   if not missing.is_empty() { return "lacks {tally(missing).in_words()}." }
 
   terms = "sells for {in_dollars(pay(plan.sign, bench, had_hint))}"
-  scrapped = @after_sale(plan, waiting, had_hint).scrap.size - @scrap.size
+  scrapped = @after_sale(plan, order, had_hint).scrap.size - @scrap.size
   if scrapped == 0 { terms } else { "{terms}, and scraps {scrapped.with_noun("tube", "tubes")}" }
 }
 
@@ -276,14 +276,14 @@ fn Model.check_best_sale(self, screen: Str, plans: [Plan], paid: Int) {
   }
 }
 
-fn Model.check_receipt(self, screen: Str, plan: Plan, filled: Order, had_hint: Bool) {
-  after = @after_sale(plan, filled, had_hint)
+fn Model.check_receipt(self, screen: Str, plan: Plan, order: Order, had_hint: Bool) {
+  after = @after_sale(plan, order, had_hint)
   expect says(screen, after.heading())
   expect says(screen, "Paid {in_dollars(pay(plan.sign, @bench(plan.apart), had_hint))}")
   expect says(screen, "Made from {@sources(plan)}")
   expect says(screen, "In drawer {tally(after.drawer).in_words()}")
   expect says(screen, "Scrapped {tally(without(after.scrap, @scrap)).in_words()}")
-  expect says(screen, "Traded in {filled.trade_ins.map(sign => sign.text).join(" + ")}")
+  expect says(screen, "Traded in {order.trade_ins.map(sign => sign.text).join(" + ")}")
 
   names = after.gone.map(each => each.theme.customer).join(" and ")
   expect says(screen, "Counter {names} walked out: no word in reach.") == (names != "")
@@ -338,7 +338,7 @@ fn play(seed: Int, habit: Habit, sweeps: [Bool; 12] = [false; 12]) -> Set<Rarity
     plan = model.choose(plans, habit, edit rng)
     place =
       model.waiting.find_where(each => each.theme.customer == plan.customer) else panic("whose?")
-    waiting = copy model.waiting[place]
+    order = copy model.waiting[place]
     had_hint = rng.below(4) == 0
     if had_hint { _ = player.press("?") }
     _ = player.press(plan.apart.map(hook => "{hook + 1}").join(""))
@@ -346,31 +346,31 @@ fn play(seed: Int, habit: Habit, sweeps: [Bool; 12] = [false; 12]) -> Set<Rarity
     // Go past the right end, and then back to the buyer.
     model.check_counter(player.press(right_key.repeat(3)), model.waiting[model.waiting.size - 1])
     _ = player.press(left_key.repeat(model.waiting.size - 1 - place))
-    marked: List<Word> = if had_hint { fitting(waiting.theme, model.bench(plan.apart)) } else { [] }
-    check_book(edit player, waiting.theme, marked)
+    marked: List<Word> = if had_hint { fitting(order.theme, model.bench(plan.apart)) } else { [] }
+    check_book(edit player, order.theme, marked)
 
     // First try any word from the book, and press Enter on it if that should be refused.
-    guess = Plan { ..plan, sign: waiting.theme.words[rng.below(waiting.theme.words.size)] }
+    guess = Plan { ..plan, sign: order.theme.words[rng.below(order.theme.words.size)] }
     is_short = not plans.has(guess)
     tried = player.press("{guess.sign.text}{if is_short { "\r" } else { "" }}")
-    model.check_workshop(tried, guess, waiting, had_hint)
-    model.check_workshop(player.press(" {plan.sign.text}"), plan, waiting, had_hint)
+    model.check_workshop(tried, guess, order, had_hint)
+    model.check_workshop(player.press(" {plan.sign.text}"), plan, order, had_hint)
 
     slip = player.press("\r")
-    model.check_receipt(slip, plan, waiting, had_hint)
-    after = model.after_sale(plan, waiting, had_hint)
+    model.check_receipt(slip, plan, order, had_hint)
+    after = model.after_sale(plan, order, had_hint)
     paid = after.till - model.till
     model.check_best_sale(slip, plans, paid)
 
-    taken_in += pieces(waiting.trade_ins).size
+    taken_in += pieces(order.trade_ins).size
     street.push(plan.sign)
     expect says(slip, "Ledger {after.ledger(taken_in, street)}")
 
     if slip.contains("anagram bonus") { seen.add(:anagram) }
     if paid < model.worth(plan) { seen.add(:hinted_tip) }
     if plan.apart.is_empty() { seen.add(:only_leftovers) }
-    if model.rack.size - plan.apart.size + waiting.trade_ins.size > 4 { seen.add(:sign_pushed_off) }
-    if model.served.has(waiting.theme.name) { seen.add(:comeback) }
+    if model.rack.size - plan.apart.size + order.trade_ins.size > 4 { seen.add(:sign_pushed_off) }
+    if model.served.has(order.theme.name) { seen.add(:comeback) }
     if not after.gone.is_empty() { seen.add(:walk_out) }
     if model.waiting.size < 3 { seen.add(:vacancy) }
     if model.arrivals > 12 { seen.add(:thirteenth_arrival) }

@@ -8,10 +8,10 @@ test "a hint puts just the words that sell in capitals, and drops none" (
   var game = Game(seed)
   for hook, is_apart in apart { game.set_apart(hook, is_apart) }
   game.take_hint()
-  waiting = game.order() else panic("the game has just begun")
-  listed = entries(game, waiting.theme.words).map(entry => "{entry.text.trim()}")
-  expect listed.size == waiting.theme.words.size
-  for sign in waiting.theme.words {
+  order = game.order() else panic("the game has just begun")
+  listed = entries(game, order.theme.words).map(entry => "{entry.text.trim()}")
+  expect listed.size == order.theme.words.size
+  for sign in order.theme.words {
     expect listed.has(if game.refusal(sign) is none { sign.text } else { sign.text.lower_ascii() })
   }
 }

@@ -54,7 +54,7 @@ spec fn fits_bench(stock: Stock, sign: Word) -> Bool {
 }
 
 spec fn Game.is_on_theme(self, sign: Word) -> Bool {
-  @order() is some(waiting) and waiting.theme.words.any(each => each.text == sign.text)
+  @order() is some(order) and order.theme.words.any(each => each.text == sign.text)
 }
 
 pub spec fn Game.accepts(self, sign: Word) -> Bool {
@@ -237,28 +237,28 @@ spec fn Game.bonus_for(self, sign: Word) -> Int {
 // Nobody without a star can pay the bonus.
 pub proof fn star_is_never_missing(game: Game, sign: Word) {
   require game.accepts(sign)
-  claim if game.order() is some(chosen) and game.bonus_for(sign) > 0 {
-    has_anagram(game.stock, chosen.theme)
+  claim if game.order() is some(order) and game.bonus_for(sign) > 0 {
+    has_anagram(game.stock, order.theme)
   }
 
-  if game.order() is some(chosen) {
-    anagram.clue_matches_bench(game.stock, chosen.theme)
-    prove any each in chosen.theme.words { each.tubes == sign.tubes }
+  if game.order() is some(order) {
+    anagram.clue_matches_bench(game.stock, order.theme)
+    prove any each in order.theme.words { each.tubes == sign.tubes }
   }
 }
 
 // With no hint, following a clue earns the bonus, with a word as long as the clue says.
 pub proof fn star_never_lies(game: Game) {
   require not game.had_hint
-  claim if game.order() is some(chosen)
-      and find_clue(game.stock, chosen.theme) is some(clue)
+  claim if game.order() is some(order)
+      and find_clue(game.stock, order.theme) is some(clue)
       and clue.is_followed(game.stock) {
-    any sign in chosen.theme.words {
+    any sign in order.theme.words {
       sign.text.size == clue.letters and game.accepts(sign) and game.bonus_for(sign) == 50
     }
   }
 
-  if game.order() is some(chosen) { anagram.clue_matches_bench(game.stock, chosen.theme) }
+  if game.order() is some(order) { anagram.clue_matches_bench(game.stock, order.theme) }
 }
 
 pub fn Game.refusal(self, sign: Word) -> Refusal? {
@@ -276,8 +276,8 @@ pub fn Game.refusal(self, sign: Word) -> Refusal? {
     }
   }
 
-  waiting = @order() else return :closed
-  if not waiting.theme.has(sign.text) { return :off_theme }
+  order = @order() else return :closed
+  if not order.theme.has(sign.text) { return :off_theme }
   bench = @stock.bench()
   if bench.covers(sign.tubes) { none } else { :short_of(sign.tubes.beyond(bench)) }
 }
@@ -291,8 +291,8 @@ pub fn Game.sell(edit self, sign: Word) {
   claim if succeeds { @stock.sold == old @stock.sold + [sign] }
   claim if succeeds { @till == old @till + (old self).quote_for(sign).total() }
   claim if succeeds { not @had_hint }
-  claim if succeeds and (old self).order() is some(waiting) {
-    @counter.served == old @counter.served + [waiting.theme.name]
+  claim if succeeds and (old self).order() is some(order) {
+    @counter.served == old @counter.served + [order.theme.name]
   }
 
   // Those with no word in reach walk out, and the places fill, until the twelfth sale.
@@ -303,10 +303,10 @@ pub fn Game.sell(edit self, sign: Word) {
   }
 
   // The only glass that comes in is the buyer's trade-ins.
-  claim if succeeds and (old self).order() is some(waiting) {
+  claim if succeeds and (old self).order() is some(order) {
     every kind: Kind {
       @stock.received.count(kind)
-        == (old @stock.received).count(kind) + waiting.trade_ins.sum(each => each.tubes.count(kind))
+        == (old @stock.received).count(kind) + order.trade_ins.sum(each => each.tubes.count(kind))
     }
   }
 
@@ -318,25 +318,25 @@ pub fn Game.sell(edit self, sign: Word) {
     }
   }
 
-  claim if succeeds and (old self).order() is some(waiting) {
-    @stock.rack == rack_after_sale(old @stock, waiting.trade_ins)
+  claim if succeeds and (old self).order() is some(order) {
+    @stock.rack == rack_after_sale(old @stock, order.trade_ins)
   }
 
-  claim if succeeds and (old self).order() is some(waiting) {
+  claim if succeeds and (old self).order() is some(order) {
     every kind: Kind {
       @stock.scrap.count(kind)
-        == (old @stock.scrap).count(kind) + without_room(old @stock, sign, waiting.trade_ins, kind)
+        == (old @stock.scrap).count(kind) + without_room(old @stock, sign, order.trade_ins, kind)
     }
   }
 
   if @refusal(sign) is some(reason) { fail reason }
-  filled = copy @order() else panic("a closed shop refuses every word")
+  order = copy @order() else panic("a closed shop refuses every word")
 
   // This step keeps the proof of the till's limit quick.
   prove @pay_for(sign) <= 180
   @till += @quote_for(sign).total()
   @stock.build(sign) catch _ { panic("a word that's short is refused") }
-  take_in_all(edit @stock, filled.trade_ins)
+  take_in_all(edit @stock, order.trade_ins)
   @had_hint = false
   if @stock.sold.size < orders_per_game {
     @counter.move_on(built_in, @stock)
@@ -344,15 +344,15 @@ pub fn Game.sell(edit self, sign: Word) {
     @counter.close()
   }
 
-  prove @counter.served == old @counter.served + [filled.theme.name]
+  prove @counter.served == old @counter.served + [order.theme.name]
 }
 
 // What a sale would scrap: leftovers with no room in the drawer, and signs with none on the rack.
 pub fn Game.scrap_from(self, sign: Word) -> Tubes {
   require @refusal(sign) is none
-  claim if @order() is some(waiting) {
+  claim if @order() is some(order) {
     every kind: Kind {
-      result.count(kind) == without_room(@stock, sign, waiting.trade_ins, kind)
+      result.count(kind) == without_room(@stock, sign, order.trade_ins, kind)
     }
   }
 

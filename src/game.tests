@@ -1,16 +1,16 @@
-fn Game.waiting(self) -> Order { @order() else panic("the game is over") }
+fn Game.chosen_order(self) -> Order { @order() else panic("the game is over") }
 
 fn Game.take_all_apart(edit self) {
   for hook in 0..@stock.rack.size { @set_apart(hook, true) }
 }
 
 fn Game.accepted_words(self) -> List<Word> {
-  @waiting().theme.words.filter(each => @refusal(each) is none)
+  @chosen_order().theme.words.filter(each => @refusal(each) is none)
 }
 
 test "a word that's off the theme or short of tubes is refused" {
   var game = Game(1)
-  sign = game.waiting().theme.words[0]
+  sign = game.chosen_order().theme.words[0]
   expect game.refusal(sign) == :short_of(sign.tubes)
   expect game.sell(sign) fails :short_of(_)
 
@@ -32,7 +32,7 @@ test "even the most wasteful player can serve every customer" (seed: Int, picks:
   var game = Game(seed), tubes_in = game.stock.on_hand().total()
   for pick in picks {
     game.take_all_apart()
-    trade_ins = game.waiting().trade_ins
+    trade_ins = game.chosen_order().trade_ins
     choices = game.accepted_words()
     expect not choices.is_empty()
     game.sell(choices[pick % choices.size])
@@ -48,7 +48,7 @@ test "even the most wasteful player can serve every customer" (seed: Int, picks:
 
 test "a seed repeats a game, and other seeds give other customers" {
   expect Game(7).counter.waiting == Game(7).counter.waiting and Game(7).stock == Game(7).stock
-  expect Set.of(List.filled_by(40, seed => Game(seed).waiting().theme.name)).size >= 10
+  expect Set.of(List.filled_by(40, seed => Game(seed).chosen_order().theme.name)).size >= 10
 }
 
 // What each arrival brought, in a game of wasteful sales to whichever customers are picked.

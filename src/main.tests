@@ -174,8 +174,8 @@ fn sales_of(seed: Int) -> List<Text> {
   for _ in 0..orders_per_game {
     _ = game.sweep()
     for hook in 0..game.stock.rack.size { game.set_apart(hook, true) }
-    waiting = game.order() else panic("the game ended early")
-    sign = waiting.theme.words.first_where(each => game.refusal(each) is none)
+    order = game.order() else panic("the game ended early")
+    sign = order.theme.words.first_where(each => game.refusal(each) is none)
       else panic("the player is stuck")
     game.sell(sign)
     sales.push("*1234{sign.text}")

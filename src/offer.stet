@@ -21,11 +21,11 @@ pub fn Offer.new(game: Game, sign: Word) -> Offer {
 pub fn best_offer(game: Game) -> Offer? {
   hooks = game.stock.rack.size
   var trial = copy game, offers = List<Offer>()
-  for place, waiting in game.counter.waiting {
+  for place, order in game.counter.waiting {
     trial.choose(place)
     for choice in 0..(1 << hooks) {
       for hook in 0..hooks { trial.set_apart(hook, ((choice >> hook) & 1) == 1) }
-      for sign in waiting.theme.words {
+      for sign in order.theme.words {
         if trial.refusal(sign) is none { offers.push(Offer(trial, sign)) }
       }
     }

@@ -46,9 +46,9 @@ test "no choice of customer, signs and word beats the best offer" (
   var game = Game(seed)
   best = best_offer(game) else panic("the game has just begun")
   game.choose(pick % game.counter.waiting.size)
-  waiting = copy game.order() else panic("the game has just begun")
+  order = copy game.order() else panic("the game has just begun")
   for hook, is_apart in apart { game.set_apart(hook, is_apart) }
-  for sign in waiting.theme.words {
+  for sign in order.theme.words {
     expect game.refusal(sign) is not none or game.quote_for(sign).total() <= best.pay
   }
 }

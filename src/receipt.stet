@@ -16,30 +16,33 @@ const beat = 33ms
 const flight_beats = 48
 
 // The timer stops once the tubes have landed.
-pub fn animate(edit sold: Receipt) {
-  if sold.beats < flight_beats and ui.every("flight", beat) { sold.beats += 1 }
+pub fn animate(edit receipt: Receipt) {
+  if receipt.beats < flight_beats and ui.every("flight", beat) { receipt.beats += 1 }
 }
 
-fn paint_sale(edit frame: Frame, sold: Receipt) {
+fn paint_sale(edit frame: Frame, receipt: Receipt) {
   (width, height) = neon.extent(frame)
-  from = strokes.lay_out_row(sold.sale.taken_apart, width, height)
-  to = strokes.lay_out(sold.sale.sign, width, height)
-  progress = F64(sold.beats) / F64(flight_beats)
+  from = strokes.lay_out_row(receipt.sale.taken_apart, width, height)
+  to = strokes.lay_out(receipt.sale.sign, width, height)
+  progress = F64(receipt.beats) / F64(flight_beats)
   neon.paint_strokes(edit frame, flight.in_flight(from, to, height, progress))
 }
 
-pub fn show(sold: Receipt, game: Game) {
-  sign = sold.sale.sign
-  line([run("{sold.order.theme.customer}: ", accent), run("“{sign.text}! {thanks(sold.quote)}”")])
-  ui.canvas((edit frame) => paint_sale(edit frame, sold))
+pub fn show(receipt: Receipt, game: Game) {
+  sign = receipt.sale.sign
+  line([
+    run("{receipt.order.theme.customer}: ", accent),
+    run("“{sign.text}! {thanks(receipt.quote)}”"),
+  ])
+  ui.canvas((edit frame) => paint_sale(edit frame, receipt))
   ui.panel("Receipt", padding: (1, 0), border_style: border(), () => {
-    entry("Paid", payment(sold.quote))
-    entry("Made from", [run(sources(sold.sale.taken_apart))])
+    entry("Paid", payment(receipt.quote))
+    entry("Made from", [run(sources(receipt.sale.taken_apart))])
     entry("In drawer", [run(game.stock.drawer.in_words())])
-    entry("Scrapped", [run(sold.scrapped.in_words())])
-    entry("Traded in", [run(sources(sold.order.trade_ins))])
+    entry("Scrapped", [run(receipt.scrapped.in_words())])
+    entry("Traded in", [run(sources(receipt.order.trade_ins))])
     entry("Ledger", [run(ledger(game.stock))])
-    entry("Best sale", comparison(sold))
+    entry("Best sale", comparison(receipt))
     if not game.counter.walked_out.is_empty() {
       entry("Counter", walk_outs(game.counter.walked_out))
     }
@@ -75,9 +78,11 @@ fn thanks(paid: Quote) -> Str {
   if paid.tip > 0 { "Neat work. Keep the change." } else { "That will do nicely." }
 }
 
-fn comparison(sold: Receipt) -> List<Run> {
-  best = sold.best
-  if sold.quote.total() >= best.pay { return [run("Yours! Nothing would have paid more.", good)] }
+fn comparison(receipt: Receipt) -> List<Run> {
+  best = receipt.best
+  if receipt.quote.total() >= best.pay {
+    return [run("Yours! Nothing would have paid more.", good)]
+  }
 
   [
     run(best.sign.text, strong),

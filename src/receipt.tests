@@ -4,8 +4,8 @@ import ./players { Player, counter_of, left_key, right_key }
 test "once the tubes have landed, the wall shows just the sign that was sold, all lit" {
   var player = Player(), shown = Frame.new((78, 12)), expected = Frame.new((78, 12))
   _ = player.press("12bingo\r")
-  sold = player.app.receipt else panic("BINGO sells")
-  paint_sale(edit shown, Receipt { ..sold, beats: flight_beats })
+  receipt = player.app.receipt else panic("BINGO sells")
+  paint_sale(edit shown, Receipt { ..receipt, beats: flight_beats })
   neon.paint_word(edit expected, Word("BINGO"), Word("BINGO").tubes)
   expect shown.text() == expected.text()
 }
@@ -39,16 +39,16 @@ test "someone with no word in reach walks out with their trade-ins" {
 test "the longest receipt fits, with letters as large as ever" {
   var player = Player(11)
   _ = player.press("123tequila\r")
-  edit sold = player.app.receipt else panic("TEQUILA sells")
+  edit receipt = player.app.receipt else panic("TEQUILA sells")
   signs = List.filled(4, Word("VACANCY"))
-  sold.best = Offer {
+  receipt.best = Offer {
     customer: "Monsieur Yves",
     sign: Word("WAISTCOAT"),
     taken_apart: signs,
     pay: 180,
   }
 
-  sold.beats = flight_beats
+  receipt.beats = flight_beats
 
   slip = player.press("")
   expect slip.contains("Monsieur Yves, for $180")

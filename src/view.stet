@@ -23,13 +23,11 @@ pub fn show(edit app: App) {
     heading(app.game)
     if app.shows_help {
       help.show()
-      if app.game.order() is some(waiting) {
-        book.keep_place(app.game, waiting.theme, app.typed.text)
-      }
+      if app.game.order() is some(order) { book.keep_place(app.game, order.theme, app.typed.text) }
     } else if app.receipt is some(sold) {
       receipt.show(sold, app.game)
-    } else if app.game.order() is some(waiting) {
-      workshop.show(app, waiting, rows)
+    } else if app.game.order() is some(order) {
+      workshop.show(app, order, rows)
     } else {
       ending.show(app.game, app.seed)
     }

@@ -145,8 +145,8 @@ fn Player.serve_all(edit self, is_careful: Bool) {
       if best.taken_apart.has(sign.word) or not is_careful { _ = @press("{hook + 1}") }
     }
 
-    waiting = @app.game.order() else panic("there's an offer")
-    fitting = waiting.theme.words.filter(each => @app.game.refusal(each) is none)
+    order = @app.game.order() else panic("there's an offer")
+    fitting = order.theme.words.filter(each => @app.game.refusal(each) is none)
     shortest = fitting.min_by(each => each.text.size) else panic("nothing fits")
     _ = @press("{if is_careful { best.sign.text } else { shortest.text }}\r")
   }
@@ -284,8 +284,8 @@ test "no keys lose a tube or leave the customer without a word" (seed: Int, choi
   keys = ["1", "2", "3", "4", "\r", "\r", " ", "?", "*", "q", "\x7f", "\t"] + arrows
   var player = Player(seed, (40, 16))
   for choice in choices {
-    waiting = player.app.game.order() else return
-    fitting = waiting.theme.words.filter(each => player.app.game.stock.on_hand().covers(each.tubes))
+    order = player.app.game.order() else return
+    fitting = order.theme.words.filter(each => player.app.game.stock.on_hand().covers(each.tubes))
     expect not fitting.is_empty()
     typed = if choice % 5 == 0 {
       " {fitting[choice % fitting.size].text}\r"

@@ -40,11 +40,11 @@ pub fn handle(edit app: App, event: Event) -> Bool {
   true
 }
 
-pub fn show(app: App, waiting: Order, rows: Size) {
+pub fn show(app: App, order: Order, rows: Size) {
   counter(app.game)
-  customer(app.game.stock, waiting)
+  customer(app.game.stock, order)
   ui.canvas((edit frame) => paint_wall(edit frame, app.typed, app.game.stock))
-  centered(verdict(app, waiting))
+  centered(verdict(app, order))
   ui.row(height: :fixed(6), () => {
     ui.panel("Old signs", width: :fill, border_style: border(), () => rack(app.game.stock))
     ui.panel("Bench: need/have", width: :fill, border_style: border(), () => {
@@ -52,7 +52,7 @@ pub fn show(app: App, waiting: Order, rows: Size) {
     })
   })
 
-  book.show(app.game, waiting.theme, app.typed.text, (rows - rows_without_book).clamp(3, 10))
+  book.show(app.game, order.theme, app.typed.text, (rows - rows_without_book).clamp(3, 10))
   if app.last_sweep is some(outcome) { return centered([sweep_report(outcome)]) }
 
   key_row([
@@ -82,14 +82,14 @@ fn counter(game: Game) {
       line([run("Trades in", muted())])
     })
 
-    for place, waiting in game.counter.waiting {
+    for place, order in game.counter.waiting {
       is_chosen = place == game.counter.chosen
       name = run(
-        "{if is_chosen { "▸" } else { " " }} {waiting.theme.name}",
+        "{if is_chosen { "▸" } else { " " }} {order.theme.name}",
         if is_chosen { accent } else { plain },
       )
-      star = run(if has_star(game.stock, waiting.theme) { " {palette.star}" } else { "" }, money)
-      signs = waiting.trade_ins.map(sign => sign.text).join(" and ")
+      star = run(if has_star(game.stock, order.theme) { " {palette.star}" } else { "" }, money)
+      signs = order.trade_ins.map(sign => sign.text).join(" and ")
       ui.column(width: :fixed(columns_per_customer), () => {
         line([name, star])
         line([run("  {signs}", if is_chosen { plain } else { muted() })])
@@ -99,10 +99,10 @@ fn counter(game: Game) {
 }
 
 // There's no row to spare at 80 by 24, so the drawer shares the clue's.
-fn customer(stock: Stock, waiting: Order) {
-  line([run("{waiting.theme.customer}: ", accent), run("“{waiting.theme.request}”")])
+fn customer(stock: Stock, order: Order) {
+  line([run("{order.theme.customer}: ", accent), run("“{order.theme.request}”")])
   ui.row(gap: 1, () => {
-    ui.label(find_clue(stock, waiting.theme)?.in_words(stock) else "", style: money, width: :fill)
+    ui.label(find_clue(stock, order.theme)?.in_words(stock) else "", style: money, width: :fill)
     line([run("Drawer", muted())] + tube_counts(stock.drawer))
     line([run(" *", strong), run(" sweep", muted())])
   })
@@ -120,7 +120,7 @@ fn paint_wall(edit frame: Frame, typed: Word, stock: Stock) {
 }
 
 // What Enter would do.
-fn verdict(app: App, waiting: Order) -> List<Run> {
+fn verdict(app: App, order: Order) -> List<Run> {
   sign = app.typed
   if sign.text.is_empty() {
     style = if app.was_refused { bad } else { plain }
@@ -128,11 +128,11 @@ fn verdict(app: App, waiting: Order) -> List<Run> {
   }
 
   missing = sign.tubes.beyond(app.game.stock.bench())
-  is_started = waiting.theme.words.any(each => each.text.starts_with(sign.text))
+  is_started = order.theme.words.any(each => each.text.starts_with(sign.text))
   remark: List<Run> = if app.game.refusal(sign) is none {
     terms(app.game, sign)
-  } else if not is_started or (app.was_refused and not waiting.theme.has(sign.text)) {
-    [run("isn't in the book for {waiting.theme.name}.", bad)]
+  } else if not is_started or (app.was_refused and not order.theme.has(sign.text)) {
+    [run("isn't in the book for {order.theme.name}.", bad)]
   } else if missing.total() > 0 {
     [run("lacks {missing.in_words()}.", bad)]
   } else {
