@@ -1,7 +1,8 @@
 // Who waits at the counter. This module only reads the stock, and never sees the till, so nobody's
 // coming or going can move a tube or a dollar.
 import random { Rng }
-import ./order { Order, can_serve, choose_theme, holds, is_next, nobody_may_come }
+import ./arrival { choose_theme, is_next, nobody_may_come }
+import ./order { Order, can_serve }
 import ./stock { Stock }
 import ./tubes { Tubes }
 import ./vocabulary { Vocabulary }
@@ -82,7 +83,7 @@ pub spec fn Counter.is_fair(self, vocabulary: Vocabulary, stock: Stock) -> Bool 
 }
 
 pub fn Counter.new(vocabulary: Vocabulary, stock: Stock, rng: Rng) -> Counter {
-  proved require any sign in vocabulary.old_signs { holds(stock, sign.tubes) }
+  proved require any sign in vocabulary.old_signs { stock.holds(sign.tubes) }
   claim result.is_filled(vocabulary, stock, []) and result.arrivals == result.waiting.size > 0
   claim result.can_serve_all(vocabulary, stock)
   claim result.chosen == 0 and result.served.is_empty() and result.walked_out.is_empty()
@@ -109,7 +110,7 @@ pub fn Counter.choose(edit self, place: Size) {
 // The chosen customer has bought a sign, which left the shop with this stock.
 pub fn Counter.move_on(edit self, vocabulary: Vocabulary, stock: Stock) {
   require @chosen < @waiting.size
-  proved require any sign in vocabulary.old_signs { holds(stock, sign.tubes) }
+  proved require any sign in vocabulary.old_signs { stock.holds(sign.tubes) }
   proved require every each in @waiting {
     vocabulary.themes.has(each.theme) and are_old_signs(vocabulary, each.trade_ins)
   }

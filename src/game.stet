@@ -3,7 +3,7 @@ import random
 import ./anagram { find_clue, has_anagram }
 import ./catalog { built_in }
 import ./counter { Counter }
-import ./order { Order, holds }
+import ./order { Order }
 import ./quote { Quote }
 import ./stock { OldSign, Stock }
 import ./tubes { Kind, Tubes }
@@ -96,7 +96,7 @@ fn take_in_all(edit stock: Stock, signs: [Word]) {
       == (old stock.scrap).count(kind) + tubes_pushed_off(to_hang(old stock.rack, signs), kind)
   }
 
-  claim if signs.size > 0 { holds(stock, signs[signs.size - 1].tubes) }
+  claim if signs.size > 0 { stock.holds(signs[signs.size - 1].tubes) }
 
   for at, sign in signs {
     invariant stock.sold == old stock.sold and stock.drawer == old stock.drawer
@@ -112,7 +112,7 @@ fn take_in_all(edit stock: Stock, signs: [Word]) {
           + tubes_pushed_off(to_hang(old stock.rack, signs[..at]), kind)
     }
 
-    invariant if at > 0 { holds(stock, signs[at - 1].tubes) }
+    invariant if at > 0 { stock.holds(signs[at - 1].tubes) }
 
     stock.take_in(sign)
   }

@@ -81,6 +81,14 @@ pub spec fn Stock.held(self, kind: Kind) -> Int {
   @drawer.count(kind) + @rack.sum(sign => sign.word.tubes.count(kind))
 }
 
+// Whether the shop has these tubes, counting the signs that are still whole.
+pub spec fn Stock.holds(self, needed: Tubes) -> Bool {
+  needed.long <= @held(:long)
+    and needed.short <= @held(:short)
+    and needed.diagonal <= @held(:diagonal)
+    and needed.curve <= @held(:curve)
+}
+
 // The tubes in stock that aren't part of a whole sign.
 pub spec fn Stock.loose(self, kind: Kind) -> Int {
   @held(kind) - @whole_signs().sum(sign => sign.word.tubes.count(kind))
