@@ -32,6 +32,18 @@ pub data App {
 
 pub fn App.new(seed: Int) -> App { App { seed, game: Game(seed) } }
 
+// A game that opens in the workshop, for a player who has read the rules already.
+pub fn App.skipping_help(seed: Int) -> App { App { ..App(seed), shows_help: false } }
+
+pub type Screen = help | receipt(read Receipt) | workshop(read Order) | ending
+
+// The screen that's showing. The quit dialog isn't one, since it opens on top of another.
+pub fn App.screen(self) -> Screen {
+  if @shows_help { return :help }
+  if @receipt is some(receipt) { return :receipt(receipt) }
+  if @game.order() is some(order) { :workshop(order) } else { :ending }
+}
+
 // Whether quitting now would throw away any sales. A game goes on until its ending is shown.
 pub fn App.is_under_way(self) -> Bool {
   (@game.order() is not none or @receipt is not none) and not @game.stock.sold.is_empty()

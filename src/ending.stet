@@ -1,5 +1,7 @@
 // The last screen: how the shop did, and the street that it lit.
 import extra/term_ui as ui
+import extra/tui { Event }
+import ./app { App }
 import ./game { Game, rent }
 import ./neon
 import ./palette { border, muted }
@@ -27,6 +29,17 @@ expect [990, 999, 1000, 1240, 1249].map(till => rank_for(till))
   == [:evicted, :evicted, :open, :open, :open]
 
 expect [1250, 1390, 1399, 1400].map(till => rank_for(till)) == [:famous, :famous, :famous, :legend]
+
+// Returns false for a key that means nothing here.
+pub fn handle(edit app: App, event: Event) -> Bool {
+  match event {
+    :key(:char('n' | 'N'), _) => app = App.skipping_help(app.seed +% 1)
+    :key(:char('r' | 'R'), _) => app = App.skipping_help(app.seed)
+    else => return false
+  }
+
+  true
+}
 
 pub fn show(game: Game, seed: Int) {
   rank = rank_for(game.till)

@@ -1,6 +1,8 @@
 // The first screen, which Tab brings back: the rules, and what each letter is made of.
 import extra/term_ui as ui
-import extra/tui { Run }
+import extra/tui { Event, Run }
+import ./app { App }
+import ./book
 import ./counter { places }
 import ./ending { famous_takings, legend_takings }
 import ./game { orders_per_game, rent }
@@ -17,7 +19,22 @@ const title_columns = 40
 const letters_per_row = 9
 const symbols_per_letter = 6
 
-pub fn show() {
+// Returns false for a key that means nothing here.
+pub fn handle(edit app: App, event: Event) -> Bool {
+  if event is not :key(:enter | :escape | :char(' '), _) { return false }
+  app.shows_help = false
+  true
+}
+
+pub fn show(app: App) {
+  page()
+
+  // Players come here to look up a word that they've scrolled to, so the book has to keep its
+  // place.
+  if app.game.order() is some(order) { book.keep_place(app.game, order.theme, app.typed.text) }
+}
+
+fn page() {
   ui.row(height: :fill, gap: 1, () => {
     title = Word("NEON")
     ui.column(width: :fixed(title_columns), () => {

@@ -10,7 +10,7 @@ import ./word { Word }
 pub data Player { app: App, session: ui.Session }
 
 pub fn Player.new(seed: Int = 1, size: (Int, Int) = (80, 24)) -> Player {
-  Player { app: App { ..App(seed), shows_help: false }, session: ui.Session.new(size) }
+  Player { app: App.skipping_help(seed), session: ui.Session.new(size) }
 }
 
 // Returns the text on the screen after these keys.

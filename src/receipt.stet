@@ -1,7 +1,7 @@
 // The screen after a sale, which shows the new sign and says where every tube went.
 import extra/term_ui as ui
-import extra/tui { Frame, Run }
-import ./app { Receipt }
+import extra/tui { Event, Frame, Run }
+import ./app { App, Receipt }
 import ./flight
 import ./game { Game }
 import ./neon
@@ -14,6 +14,13 @@ import ./word { Word }
 
 const beat = 33ms
 const flight_beats = 48
+
+// Returns false for a key that means nothing here.
+pub fn handle(edit app: App, event: Event) -> Bool {
+  if event is not :key(:enter, _) { return false }
+  app.receipt = none
+  true
+}
 
 // The timer stops once the tubes have landed.
 pub fn animate(edit receipt: Receipt) {

@@ -2,7 +2,6 @@
 import extra/term_ui as ui
 import extra/tui { Event }
 import ./app { App }
-import ./book
 import ./ending
 import ./game { Game, orders_per_game, rent }
 import ./help
@@ -17,19 +16,16 @@ pub fn show(edit app: App) {
     if app.is_under_way() { app.is_confirming_quit = true } else { ui.quit() }
   }
 
-  if edit app.receipt is some(sold) { receipt.animate(edit sold) }
+  // A sale's tubes fly on even behind the help page.
+  if edit app.receipt is some(last_sale) { receipt.animate(edit last_sale) }
 
   ui.with_size((_, rows) => ui.column(height: :fill, padding: (1, 0), style: palette.page, () => {
     heading(app.game)
-    if app.shows_help {
-      help.show()
-      if app.game.order() is some(order) { book.keep_place(app.game, order.theme, app.typed.text) }
-    } else if app.receipt is some(sold) {
-      receipt.show(sold, app.game)
-    } else if app.game.order() is some(order) {
-      workshop.show(app, order, rows)
-    } else {
-      ending.show(app.game, app.seed)
+    match app.screen() {
+      :help => help.show(app)
+      :receipt(last_sale) => receipt.show(last_sale, app.game)
+      :workshop(order) => workshop.show(app, order, rows)
+      :ending => ending.show(app.game, app.seed)
     }
   }))
 
@@ -40,22 +36,17 @@ pub fn show(edit app: App) {
 fn handle(edit app: App, event: Event) -> Bool {
   if app.is_confirming_quit { return false }
   if event is :key(_, _) { app.last_sweep = none }
-
-  match event {
-    :key(:tab, _) => app.shows_help = not app.shows_help
-    :key(:enter | :escape | :char(' '), _) if app.shows_help => app.shows_help = false
-    // The book is out of sight but still there, so its keys stop here.
-    :key(:up | :down | :page_up | :page_down | :home | :end, _) if app.shows_help => {}
-    _ if app.shows_help => return false
-    :key(:enter, _) if app.receipt is not none => app.receipt = none
-    _ if app.receipt is not none => return false
-    _ if app.game.order() is not none => return workshop.handle(edit app, event)
-    :key(:char('n' | 'N'), _) => app = App { ..App(app.seed +% 1), shows_help: false }
-    :key(:char('r' | 'R'), _) => app = App { ..App(app.seed), shows_help: false }
-    else => return false
+  if event is :key(:tab, _) {
+    app.shows_help = not app.shows_help
+    return true
   }
 
-  true
+  match app.screen() {
+    :help => help.handle(edit app, event)
+    :receipt(_) => receipt.handle(edit app, event)
+    :workshop(_) => workshop.handle(edit app, event)
+    :ending => ending.handle(edit app, event)
+  }
 }
 
 fn quit_dialog(edit app: App) {

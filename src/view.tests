@@ -274,7 +274,7 @@ test "nothing is cut off at 80 by 24, and a larger screen shows as much" {
     expect_as_much(roomy.press(keys), standard.press(keys))
   }
 
-  roomy.app = App { ..App(1), shows_help: false }
+  roomy.app = App.skipping_help(1)
   standard.app = roomy.app
   expect_as_much(roomy.finish(false), standard.finish(false))
 }
