@@ -145,9 +145,10 @@ pub fn App.sell(edit self) {
     return
   }
 
+  order = before.order() else panic("a sale fills an order")
   @receipt = Receipt {
-    order: before.order() else panic("a sale fills an order"),
-    sale: Offer(before, @typed),
+    order,
+    sale: Offer(order, @typed, before.stock.signs_apart(), before.stock.bench()),
     quote: before.quote_for(@typed),
     best: best_offer(before) else panic("the sale itself was an offer"),
     scrapped: @game.stock.scrap.beyond(before.stock.scrap),

@@ -263,16 +263,28 @@ fn Model.sources(self, plan: Plan) -> Text {
   plan.apart.map(hook => @rack[hook].text).join(" + ")
 }
 
+// Every way to fill anyone's order, from the leftmost customer to the rightmost.
+fn Model.all_plans(self) -> List<Plan> { @waiting.flat_map(order => @plans(order.theme)) }
+
+fn Model.best_plan(self, plans: [Plan]) -> Plan {
+  most = plans.map(plan => @worth(plan)).max()
+  var best = plans.filter(plan => @worth(plan) == most)
+  fewest = best.map(plan => @bench(plan.apart).size).min()
+  best.retain(plan => @bench(plan.apart).size == fewest)
+  leftmost = copy best[0].customer
+  best.retain(plan => plan.customer == leftmost)
+  best.sort_by(plan => (plan.apart.reversed(), plan.sign.text[..]))
+  best[0]
+}
+
 fn Model.check_best_sale(self, screen: Str, plans: [Plan], paid: Int) {
-  best = plans.map(plan => @worth(plan)).max() else panic("there's a plan")
-  if paid == best {
+  best = @best_plan(plans)
+  if paid == @worth(best) {
     expect says(screen, "Best sale Yours! Nothing would have paid more.")
   } else {
-    expect plans.filter(plan => @worth(plan) == best).any(plan => {
-      flowed(screen).contains(
-        "Best sale {plan.sign.text} from {@sources(plan)}, to {plan.customer}, for ${best} "
-      )
-    })
+    expect flowed(screen).contains(
+      "Best sale {best.sign.text} from {@sources(best)}, to {best.customer}, for ${@worth(best)} "
+    )
   }
 }
 
@@ -334,7 +346,7 @@ fn play(seed: Int, habit: Habit, sweeps: [Bool; 12] = [false; 12]) -> Set<Rarity
       if report.starts_with("Not swept") { seen.add(:sweep_refused) }
     }
 
-    plans = model.waiting.flat_map(each => model.plans(each.theme))
+    plans = model.all_plans()
     plan = model.choose(plans, habit, edit rng)
     place =
       model.waiting.find_where(each => each.theme.customer == plan.customer) else panic("whose?")

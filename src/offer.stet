@@ -1,32 +1,35 @@
 // Finds the best that could be done for an order, to show the player afterward.
+import ./bench { benches }
 import ./game { Game }
+import ./order { Order }
 import ./quote { Quote }
+import ./tubes { Tubes }
 import ./word { Word }
 
 pub data Offer { customer: Text, sign: Word, taken_apart: List<Word>, pay: Int }
 
-// What selling this sign to the chosen customer would do, with the bench as it is and no hint
-// taken.
-pub fn Offer.new(game: Game, sign: Word) -> Offer {
-  Offer {
-    customer: game.order()?.theme.customer else panic("an offer is made to someone"),
-    sign,
-    taken_apart: game.stock.signs_apart(),
-    pay: Quote(sign, game.stock.bench(), had_hint: false).total(),
-  }
+// What filling this order from this bench would pay, with no hint taken.
+pub fn Offer.new(order: Order, sign: Word, taken_apart: [Word], bench: Tubes) -> Offer {
+  pay = Quote(sign, bench, had_hint: false).total()
+  Offer { customer: order.theme.customer, sign, taken_apart, pay }
 }
 
 // Tries every waiting customer's words with every choice of old signs. Returns none once the game
 // is over.
+//
+// Of the offers that pay the most, it takes the one with the fewest tubes apart. Any tie after that
+// goes to the first that was tried: the leftmost customer, then the choice that spares the newest
+// sign in which they differ, and then the word that's first in the book.
 pub fn best_offer(game: Game) -> Offer? {
-  hooks = game.stock.rack.size
-  var trial = copy game, offers = List<Offer>()
-  for place, order in game.counter.waiting {
-    trial.choose(place)
-    for choice in 0..(1 << hooks) {
-      for hook in 0..hooks { trial.set_apart(hook, ((choice >> hook) & 1) == 1) }
+  all = benches(game.stock)
+  var offers = List<Offer>()
+  for order in game.counter.waiting {
+    for bench in all {
+      taken_apart = bench.hooks.map(hook => game.stock.rack[hook].word)
       for sign in order.theme.words {
-        if trial.refusal(sign) is none { offers.push(Offer(trial, sign)) }
+        if bench.tubes.covers(sign.tubes) {
+          offers.push(Offer(order, sign, taken_apart, bench.tubes))
+        }
       }
     }
   }
