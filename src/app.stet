@@ -1,5 +1,5 @@
 // The state of the interface, and what the player can do to it.
-import ./game { Game, Sweep, rack_after_sale }
+import ./game { Game, Sweep }
 import ./offer { Offer, best_offer }
 import ./order { Order }
 import ./quote { Quote }
@@ -69,7 +69,11 @@ pub fn App.delete_letter(edit self) {
   @retype(text)
 }
 
-pub fn App.clear_word(edit self) { @retype("") }
+pub fn App.clear_word(edit self) {
+  claim @typed.text == ""
+
+  @retype("")
+}
 
 // Takes an old sign apart, or puts it together again.
 pub fn App.toggle_sign(edit self, hook: Size) {
@@ -100,6 +104,16 @@ pub fn App.sweep(edit self) {
   if @last_sweep is some(:swept(_)) { @was_refused = false }
 }
 
+// Whether this has the sale that was made, with what it paid and what it scrapped.
+spec fn Receipt.records(self, sign: Word, before: Game, after: Game) -> Bool {
+  before.order() == @order
+    and @sale.sign == sign
+    and after.till == before.till + @quote.total()
+    and every kind: Kind {
+      after.stock.scrap.count(kind) == before.stock.scrap.count(kind) + @scrapped.count(kind)
+    }
+}
+
 pub fn App.sell(edit self) {
   spec was = old @game
   spec sign = old @typed
@@ -107,36 +121,13 @@ pub fn App.sell(edit self) {
   // A word that's refused costs nothing, and is still there to be mended.
   claim if not was.accepts(sign) { identical(self, App { ..old self, was_refused: true }) }
 
-  // The next order starts with no word, no hint and the leftmost customer chosen, and with the
-  // stock that the sale left.
-  claim if was.accepts(sign) { @game.counter.chosen == 0 }
-  claim if was.accepts(sign) { @typed.text == "" and not @game.had_hint }
-  claim if was.accepts(sign) and was.order() is some(order) {
-    @game.stock.rack == rack_after_sale(was.stock, order.trade_ins)
-  }
-
+  // Any other is sold by the game's rules and cleared, and its receipt is true.
   claim if was.accepts(sign) {
-    every kind: Kind {
-      @game.stock.drawer.count(kind) == min(was.stock.loose(kind) - sign.tubes.count(kind), 3)
-    }
-  }
-
-  // The receipt has the sale that was made, with what it paid and what it scrapped.
-  claim if was.accepts(sign) { @receipt is not none }
-  claim if was.accepts(sign) and @receipt is some(receipt) {
-    receipt.quote == was.quote_for(sign) and @game.till == was.till + receipt.quote.total()
-  }
-
-  claim if was.accepts(sign) and @receipt is some(receipt) {
-    every kind: Kind {
-      @game.stock.scrap.count(kind) == was.stock.scrap.count(kind) + receipt.scrapped.count(kind)
-    }
-  }
-
-  claim if was.accepts(sign) and @receipt is some(receipt) {
-    was.order() == receipt.order
-      and receipt.sale.sign == sign
-      and @game.stock.sold == was.stock.sold + [sign]
+    @game.follows_sale(was, sign)
+      and @typed.text == ""
+      and @receipt is some(receipt)
+      and receipt.quote == was.quote_for(sign)
+      and receipt.records(sign, was, @game)
   }
 
   before = @game

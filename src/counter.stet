@@ -27,6 +27,8 @@ pub type Counter {
   claim every right in 0..@waiting.size {
     every left in 0..right { @waiting[left].theme.name != @waiting[right].theme.name }
   }
+  // At most three leave at each sale. This shows that counting one more arrival can't overflow,
+  // which the proof that a sale never panics needs.
   claim @arrivals <= 3 * @served.size + @waiting.size
 
 pub spec fn are_old_signs(vocabulary: Vocabulary, signs: [Word]) -> Bool {

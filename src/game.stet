@@ -69,10 +69,6 @@ spec fn to_hang(rack: [OldSign], trade_ins: [Word]) -> [OldSign] {
 // Claims give the shop's room in numbers, so that they don't follow a slip in the code's constants.
 spec fn newest_four(signs: [OldSign]) -> [OldSign] { signs[max(signs.size - 4, 0)..] }
 
-pub spec fn rack_after_sale(stock: Stock, trade_ins: [Word]) -> [OldSign] {
-  newest_four(to_hang(stock.whole_signs(), trade_ins))
-}
-
 spec fn tubes_pushed_off(signs: [OldSign], kind: Kind) -> Int {
   signs[..max(signs.size - 4, 0)].sum(sign => sign.word.tubes.count(kind))
 }
@@ -282,52 +278,60 @@ pub fn Game.refusal(self, sign: Word) -> Refusal? {
   if bench.covers(sign.tubes) { none } else { :short_of(sign.tubes.beyond(bench)) }
 }
 
+// The sign is sold at the price that was quoted, and a hint costs no later sale.
+spec fn Game.was_paid(self, before: Game, sign: Word) -> Bool {
+  @stock.sold == before.stock.sold + [sign]
+    and @till == before.till + before.pay_for(sign)
+    and not @had_hint
+}
+
+// The only glass that comes in is the buyer's trade-ins.
+spec fn Game.received_trade_ins(self, before: Game, order: Order) -> Bool {
+  every kind: Kind {
+    @stock.received.count(kind)
+      == before.stock.received.count(kind) + order.trade_ins.sum(each => each.tubes.count(kind))
+  }
+}
+
+// The leftovers, the whole signs and the trade-ins are there for the next order, and only what has
+// no room is scrapped.
+spec fn Game.kept_what_had_room(self, before: Game, sign: Word, order: Order) -> Bool {
+  @stock.rack == newest_four(to_hang(before.stock.whole_signs(), order.trade_ins))
+    and every kind: Kind {
+      scrapped = without_room(before.stock, sign, order.trade_ins, kind)
+      @stock.drawer.count(kind) == min(before.stock.loose(kind) - sign.tubes.count(kind), 3)
+        and @stock.scrap.count(kind) == before.stock.scrap.count(kind) + scrapped
+    }
+}
+
+// The buyer leaves, and the leftmost is chosen. Until the twelfth sale, those with no word in reach
+// walk out, and the places fill.
+spec fn Game.moved_on(self, before: Game, order: Order) -> Bool {
+  @counter.served == before.counter.served + [order.theme.name]
+    and @counter.chosen == 0
+    and if @stock.sold.size < 12 {
+      @counter.follows(before.counter, built_in, @stock)
+    } else {
+      @counter.walked_out.is_empty() and @counter.arrivals == before.counter.arrivals
+    }
+}
+
+// Whether this is the game that should follow a sale of the sign in the one `before`.
+pub spec fn Game.follows_sale(self, before: Game, sign: Word) -> Bool {
+  before.order() is some(order)
+    and @was_paid(before, sign)
+    and @received_trade_ins(before, order)
+    and @kept_what_had_room(before, sign, order)
+    and @moved_on(before, order)
+}
+
 // Fills the chosen order and takes its trade-ins. Then customers walk out and arrive.
 pub fn Game.sell(edit self, sign: Word) {
+  claim succeeds == (old self).accepts(sign)
+  claim if succeeds { @follows_sale(old self, sign) } else { identical(self, old self) }
+
   // Nothing but a count of 2^56 tubes could make a sale panic.
   claim never panics except [Tubes.plus]
-  claim succeeds == (old self).accepts(sign)
-  claim if fails { identical(self, old self) }
-  claim if succeeds { @stock.sold == old @stock.sold + [sign] }
-  claim if succeeds { @till == old @till + (old self).quote_for(sign).total() }
-  claim if succeeds { not @had_hint }
-  claim if succeeds and (old self).order() is some(order) {
-    @counter.served == old @counter.served + [order.theme.name]
-  }
-
-  // Those with no word in reach walk out, and the places fill, until the twelfth sale.
-  claim if succeeds { @counter.chosen == 0 }
-  claim if succeeds and @stock.sold.size < 12 { @counter.follows(old @counter, built_in, @stock) }
-  claim if succeeds and @stock.sold.size >= 12 {
-    @counter.walked_out.is_empty() and @counter.arrivals == old @counter.arrivals
-  }
-
-  // The only glass that comes in is the buyer's trade-ins.
-  claim if succeeds and (old self).order() is some(order) {
-    every kind: Kind {
-      @stock.received.count(kind)
-        == (old @stock.received).count(kind) + order.trade_ins.sum(each => each.tubes.count(kind))
-    }
-  }
-
-  // The leftovers, the whole signs and the trade-ins are there for the next order, and only what
-  // has no room is scrapped.
-  claim if succeeds {
-    every kind: Kind {
-      @stock.drawer.count(kind) == min((old @stock).loose(kind) - sign.tubes.count(kind), 3)
-    }
-  }
-
-  claim if succeeds and (old self).order() is some(order) {
-    @stock.rack == rack_after_sale(old @stock, order.trade_ins)
-  }
-
-  claim if succeeds and (old self).order() is some(order) {
-    every kind: Kind {
-      @stock.scrap.count(kind)
-        == (old @stock.scrap).count(kind) + without_room(old @stock, sign, order.trade_ins, kind)
-    }
-  }
 
   if @refusal(sign) is some(reason) { fail reason }
   order = copy @order() else panic("a closed shop refuses every word")

@@ -57,12 +57,6 @@ fn tubes_in(signs: [OldSign]) -> Tubes {
 pub fn Stock.bench(self) -> Tubes {
   claim every kind: Kind { result.count(kind) == @loose(kind) }
 
-  // The bench never offers a tube that the shop doesn't have, and can offer all that it does.
-  claim every kind: Kind { @drawer.count(kind) <= result.count(kind) <= @held(kind) }
-  claim if @rack.all(sign => sign.is_apart) {
-    every kind: Kind { result.count(kind) == @held(kind) }
-  }
-
   @drawer.plus(tubes_in(@rack.filter(sign => sign.is_apart)))
 }
 
@@ -151,23 +145,13 @@ pub fn Stock.build(edit self, sign: Word) {
     @sold == old @sold + [sign] and @rack == (old @rack).filter(each => not each.is_apart)
   }
 
+  // The leftovers fill the drawer, and only the rest are scrapped.
   claim if succeeds {
     every kind: Kind {
-      @drawer.count(kind) == min((old self).loose(kind) - sign.tubes.count(kind), drawer_depth)
+      left = (old self).loose(kind) - sign.tubes.count(kind)
+      @drawer.count(kind) == min(left, 3)
+        and @scrap.count(kind) == (old @scrap).count(kind) + max(left - 3, 0)
     }
-  }
-
-  claim if succeeds {
-    every kind: Kind {
-      @scrap.count(kind) - (old @scrap).count(kind)
-        == max((old self).loose(kind) - sign.tubes.count(kind) - drawer_depth, 0)
-    }
-  }
-
-  // No tube is scrapped while the drawer has room for it, and none comes back from the scrap.
-  claim every kind: Kind {
-    @scrap.count(kind) == (old @scrap).count(kind)
-      or (@scrap.count(kind) > (old @scrap).count(kind) and @drawer.count(kind) == drawer_depth)
   }
 
   bench = @bench()
