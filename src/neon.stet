@@ -48,12 +48,14 @@ fn paint(edit frame: Frame, all: [Tube]) {
 
   for tube in all { wall.hang(tube) }
 
+  has_glow = palette.has_glow()
   for row in 0..wall.rows {
     for column in 0..wall.columns {
       cell = wall.cells[row * wall.columns + column]
+      behind = if has_glow { wall.glow(column, row) } else { palette.night }
       style = Style {
         color: (cell.gas else palette.dead_glass).color(),
-        background: wall.glow(column, row).color(),
+        background: behind.color(),
         bold: cell.gas is not none,
       }
 
@@ -120,9 +122,8 @@ fn Wall.mark(edit self, x: Int, y: Int, gas: Rgb?) {
   cell.gas = gas else cell.gas
 }
 
+// The color of the wall behind a cell, with the light of the tubes around it.
 fn Wall.glow(self, column: Int, row: Int) -> Rgb {
-  if palette.Colors.are_sixteen() { return palette.night }
-
   var shade = palette.night
   for down in -1..=1 {
     for right in -2..=2 {

@@ -4,20 +4,6 @@ import extra/term_ui as ui
 import extra/tui { Color, Style }
 import ./tubes { Kind }
 
-// A terminal shows the nearest color that it has. Among 16, that's dark blue for a tinted gray, and
-// the tube's own hue for its glow, so those are chosen by asking this.
-pub port Colors {
-  are_sixteen() pure -> Bool
-}
-
-pub data TerminalColors { support: ColorSupport }
-
-pub TerminalColors is Colors {
-  fn are_sixteen(self) -> Bool { @support is :ansi16 }
-}
-
-default Colors = TerminalColors { support: :true_color }
-
 pub data Rgb { red: F64, green: F64, blue: F64 }
 
 fn rgb(red: F64, green: F64, blue: F64) -> Rgb { Rgb { red, green, blue } }
@@ -60,16 +46,37 @@ pub const money = tube_style(:short)
 pub const good = tube_style(:diagonal)
 pub const bad = Style { color: :rgb(255, 105, 90), bold: true }
 
-const gray = Style { color: :numbered(8) }
+const gray = Color.numbered(8)
 
-fn tinted_gray(tint: Color) -> Style {
-  if Colors.are_sixteen() { gray } else { Style { color: tint } }
+// All that depends on how many colors the terminal has. It shows the nearest one that it can, and
+// among 16 that's dark blue for a tinted gray, and the tube's own hue for the glow behind a tube.
+// Both are hard to read, so there the grays are plain and nothing glows.
+pub table Scheme | muted: Color        | border: Color      | dialog_border: Color? | has_glow: Bool {
+  full_color     | :rgb(145, 135, 160) | :rgb(115, 95, 155) | none                  | true
+  sixteen_colors | gray                | gray               | gray                  | false
 }
 
-pub fn muted() -> Style { tinted_gray(:rgb(145, 135, 160)) }
-pub fn border() -> Style { tinted_gray(:rgb(115, 95, 155)) }
+pub fn scheme_for(support: ColorSupport) -> Scheme {
+  if support is :ansi16 { :sixteen_colors } else { :full_color }
+}
 
-// A dialog takes its border from the theme.
-pub fn theme() -> ui.Theme {
-  if Colors.are_sixteen() { ui.Theme { focus: gray } } else { ui.Theme {} }
+// Gives every screen the scheme that main chose.
+pub port Colors {
+  scheme() pure -> Scheme
+}
+
+pub Scheme is Colors {
+  fn scheme(self) -> Scheme { self }
+}
+
+default Colors = Scheme.full_color
+
+pub fn muted() -> Style { Style { color: Colors.scheme().muted } }
+pub fn border() -> Style { Style { color: Colors.scheme().border } }
+pub fn has_glow() -> Bool { Colors.scheme().has_glow }
+
+// A dialog's border has the color that term_ui's theme gives to the focus.
+pub fn ui_theme() -> ui.Theme {
+  color = Colors.scheme().dialog_border else return ui.Theme {}
+  ui.Theme { focus: Style { color } }
 }
