@@ -1,19 +1,5 @@
 import ./catalog { built_in }
-import ./word { Word }
-
-// The drawer gets the tubes of `leftovers`.
-fn stock_of(signs: [Str], leftovers: Str = "") -> Stock {
-  var stock = Stock()
-  stock.take_in(Word("I{leftovers}"))
-  stock.set_apart(0, true)
-  stock.build(Word("I"))
-  for sign in signs { stock.take_in(Word(sign)) }
-  stock
-}
-
-fn theme_of(words: [Str]) -> Theme {
-  Theme { name: "", customer: "", request: "", words: words.map(each => Word(each)) }
-}
+import ./fixtures { stock_of, theme_of }
 
 fn said(stock: Stock, theme: Theme) -> Text {
   find_clue(stock, theme)?.in_words(stock) else "no star"

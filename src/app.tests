@@ -2,9 +2,8 @@
 import random { Rng }
 import ./catalog { built_in }
 import ./palette
-import ./players {
-  Player, clue_of, counter_of, drawer_of, left_key, page_of, right_key, wall_of, wall_with,
-}
+import ./players { Player, down_key, left_key, right_key }
+import ./screens { clue_of, counter_of, drawer_of, page_of, wall_of, wall_with }
 import ./vocabulary { Theme }
 
 // The model keeps a list with an item for each tube, and uses none of the game's arithmetic.
@@ -162,7 +161,7 @@ fn Model.admit(edit self, waiting: [Order]) {
 // should.
 fn check_book(edit player: Player, theme: Theme, marked: [Word]) {
   var pages = page_of(player.press(""))
-  for _ in 0..2 { pages += page_of(player.press("\x1b[B".repeat(3))) }
+  for _ in 0..2 { pages += page_of(player.press(down_key.repeat(3))) }
   listed = pages.replace("│", " ").replace("┃", " ").words().map(entry => "{entry}")
   wanted =
     theme.words.map(sign => if marked.has(sign) { sign.text } else { sign.text.lower_ascii() })

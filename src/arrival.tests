@@ -1,43 +1,39 @@
-fn theme_of(name: Str, words: [Str]) -> Theme {
-  Theme { name, customer: "", request: "", words: words.map(each => Word(each)) }
-}
+import ./fixtures { stock_of, theme_of }
 
 const themes = [
-  theme_of("far", ["WWW"]),
-  theme_of("narrow", ["OK", "WWW"]),
-  theme_of("wide", ["OK", "DISK", "ION"]),
+  theme_of(["WWW"], name: "far"),
+  theme_of(["OK", "WWW"], name: "narrow"),
+  theme_of(["OK", "DISK", "ION"], name: "wide"),
 ]
 
-fn shop_with(sign: Str) -> Stock {
-  var stock = Stock()
-  stock.take_in(Word(sign))
-  stock
-}
-
-fn chosen(served: [Text], seed: u8, waiting: [Order] = []) -> Text? {
+fn next_arrival(served: [Text], seed: u8, waiting: [Order] = []) -> Text? {
   var rng = random.new(seed)
-  choose_theme(themes, shop_with("MOP"), served, waiting, edit rng)?.name
+  choose_theme(themes, stock_of(["MOP"]), served, waiting, edit rng)?.name
 }
 
 test "a new customer with a choice of words comes first" (seed: u8) {
-  expect chosen([], seed) == "wide" and chosen(["wide"], seed) == "narrow"
+  expect next_arrival([], seed) == "wide" and next_arrival(["wide"], seed) == "narrow"
 }
 
 test "a customer comes back before one who can't be served" (seed: u8) {
-  expect chosen(["wide", "narrow"], seed) == "wide"
+  expect next_arrival(["wide", "narrow"], seed) == "wide"
 }
 
 test "a place stays vacant for one who's waiting, served or out of reach" (seed: u8) {
   wide: List<Order> = [Order { theme: themes[2], trade_ins: [] }]
-  expect chosen([], seed, wide) == "narrow" and chosen(["narrow"], seed, wide) is none
+  expect next_arrival([], seed, wide) == "narrow" and next_arrival(["narrow"], seed, wide) is none
 }
 
 test "six words in reach come before five, and seven are no better than six" {
   words: List<Str> = ["I", "IS", "IN", "ON", "OK", "OR", "ION"]
-  rivals = [theme_of("five", words[..5]), theme_of("six", words[..6]), theme_of("seven", words)]
+  rivals = [
+    theme_of(words[..5], name: "five"),
+    theme_of(words[..6], name: "six"),
+    theme_of(words, name: "seven"),
+  ]
   var rng = random.new(1), names = Set<Text>()
   for _ in 0..50 {
-    names.add(choose_theme(rivals, shop_with("MOP"), [], [], edit rng)?.name else "nobody")
+    names.add(choose_theme(rivals, stock_of(["MOP"]), [], [], edit rng)?.name else "nobody")
   }
 
   expect names.keys().sorted() == ["seven", "six"]
@@ -46,7 +42,10 @@ test "six words in reach come before five, and seven are no better than six" {
 test "a star settles a tie, but doesn't make up for a word" (seed: u8) {
   words: List<Str> = ["I", "IS", "IN", "ON", "OK", "OR", "ION"]
   (plain, starred, winner) = each((2, 1, "star"), (7, 5, "star"), (3, 1, "plain"), (6, 4, "plain"))
-  rivals = [theme_of("plain", words[..plain]), theme_of("star", words[..starred] + ["DISK"])]
+  rivals = [
+    theme_of(words[..plain], name: "plain"),
+    theme_of(words[..starred] + ["DISK"], name: "star"),
+  ]
   var rng = random.new(seed)
-  expect choose_theme(rivals, shop_with("MOP"), [], [], edit rng)?.name == winner
+  expect choose_theme(rivals, stock_of(["MOP"]), [], [], edit rng)?.name == winner
 }

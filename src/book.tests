@@ -1,5 +1,6 @@
 import extra/tui { Key, Mods }
-import ./players { Player, left_key, page_of, right_key }
+import ./players { Player, down_key, left_key, right_key, up_key }
+import ./screens { page_of }
 
 test "a hint puts just the words that sell in capitals, and drops none" (
   seed: Int,
@@ -29,7 +30,7 @@ test "scrolling never hides what a later key does to the book" (seed: Int, moves
   var still = Player(seed), scroller = Player(seed)
   for move in moves {
     before = page_of(still.press(""))
-    scrolled = page_of(scroller.press("\x1b[B\x1b[B"))
+    scrolled = page_of(scroller.press("{down_key}{down_key}"))
     after = page_of(still.press(move.keys))
     seen = page_of(scroller.press(move.keys))
     if after != before { expect seen == after }
@@ -45,16 +46,16 @@ fn top_row(screen: Str) -> Text { page_of(screen).lines()[0].replace("│", " ")
 
 test "the book is where it was left, however the help page is closed" {
   var player = Player()
-  expect top_row(player.press("\x1b[B".repeat(3))).starts_with("level ludo mahjong")
-  expect player.press("\t{each("", "\x1b[A")}").contains("Letters")
+  expect top_row(player.press(down_key.repeat(3))).starts_with("level ludo mahjong")
+  expect player.press("\t{each("", up_key)}").contains("Letters")
   expect top_row(player.press(each("\t", "\r", " ", "\x1b"))).starts_with("level ludo mahjong")
-  expect top_row(player.press("\x1b[A")).starts_with("hockey hoop hopscotch")
+  expect top_row(player.press(up_key)).starts_with("hockey hoop hopscotch")
   expect top_row(player.press("{right_key}{left_key}")).starts_with("ace archery ball")
 }
 
 test "the help page keeps the place in a book that has a hint's marks" {
   var player = Player()
-  expect top_row(player.press("2?\x1b[B")).starts_with("champion checkers chess")
+  expect top_row(player.press("2?{down_key}")).starts_with("champion checkers chess")
   _ = player.press("\t")
   expect top_row(player.press("\t")).starts_with("champion checkers chess")
 }
@@ -74,7 +75,7 @@ test "a player who keeps looking at the help page sees the same as one who doesn
   size = if is_small { (50, 20) } else { (80, 24) }
   var steady = Player(seed, size), curious = Player(seed, size)
   for turn in turns {
-    keys = "{turn.move.keys}{"\x1b[B".repeat(turn.scrolls)}"
+    keys = "{turn.move.keys}{down_key.repeat(turn.scrolls)}"
     screen = steady.press(keys)
     expect curious.press(keys) == screen
 
@@ -99,7 +100,7 @@ test "no key scrolls the book through the help page or the quit dialog" {
   var player = Player()
   (open, close) = each(("\t", "\t"), ("\x1b", "n"))
   top = player.press("3judo\r\r")
-  scrolled = player.press("\x1b[B")
+  scrolled = player.press(down_key)
   _ = player.press(open)
   player.session.send_event(:key(each(scroll_keys), each(Mods.all)))
   expect player.press(close) == scrolled and scrolled != top

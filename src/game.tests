@@ -52,7 +52,7 @@ test "a seed repeats a game, and other seeds give other customers" {
 }
 
 // What each arrival brought, in a game of wasteful sales to whichever customers are picked.
-fn trade_ins_in(seed: Int, picks: [u8; 12]) -> List<Text> {
+fn trade_ins_brought(seed: Int, picks: [u8; 12]) -> List<Text> {
   var game = Game(seed), brought = List<Text>()
   for pick in picks {
     newcomers = game.counter.waiting.last_items(game.counter.arrivals - brought.size)
@@ -71,8 +71,8 @@ test "a seed brings the same trade-ins however it's played" (
   picks: [u8; 12],
   other_picks: [u8; 12],
 ) {
-  one = trade_ins_in(seed, picks)
-  other = trade_ins_in(seed, other_picks)
+  one = trade_ins_brought(seed, picks)
+  other = trade_ins_brought(seed, other_picks)
   expect one.first_items(other.size) == other.first_items(one.size)
   for at, signs in one { expect signs.contains("+") == (at % 3 == 2) }
 }
@@ -93,7 +93,7 @@ test "a seed keeps its opening signs and its trade-ins" (picks: [u8; 12]) {
   )
 
   expect Game(seed).stock.rack.map(sign => sign.word.text).join(" ") == rack
-  expect trade_ins_in(seed, picks)[..12].join(" ") == brought
+  expect trade_ins_brought(seed, picks)[..12].join(" ") == brought
 }
 
 fn after_wasteful_sale(seed: Int, sign: Str) -> Game {

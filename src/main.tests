@@ -48,7 +48,7 @@ const frame_start = "\x1b[?2026h"
 const frame_end = "\x1b[?2026l"
 
 // Runs main, with time for any flight to end between one lot of keys and the next.
-fn play(keys: [Text]) -> u8 {
+fn run_main(keys: [Text]) -> u8 {
   run_as_written()
   for at, typed in keys { Stdin.after(2s * (at + 1), typed) }
   main()
@@ -58,7 +58,7 @@ fn play(keys: [Text]) -> u8 {
 fn frames_on(term: Str, seed: Int, keys: [Text]) -> List<Frame> {
   Env.vars["TERM"] = term
   Env.arguments = ["{seed}"]
-  _ = play(keys + [ctrl_c])
+  _ = run_main(keys + [ctrl_c])
 
   var pane = Pane.new(80, 24, 0), frames = List<Frame>()
   output = Stdout.out.utf8_lossy()
@@ -227,21 +227,21 @@ fn parting_words() -> Text {
 test "leaving after a sale prints the seed once" {
   (leave, status) = each(("\x1by", 0), (ctrl_c, 130), ("\x1bn{ctrl_c}", 130))
   Env.arguments = ["1"]
-  expect play(["\r3judo\r\r", leave]) == status
+  expect run_main(["\r3judo\r\r", leave]) == status
   expect parting_words() == "Seed 1.\n"
 }
 
 test "the seed that's printed for a new game starts that game again" {
-  expect play(["\r", "\x1b"]) == 0
+  expect run_main(["\r", "\x1b"]) == 0
   first = copy Stdout.out
   Env.arguments = [parting_words().trim_prefix("Seed ").trim_suffix(".\n")]
   Stdout.out.clear()
-  expect play(["\r", "\x1b"]) == 0 and Stdout.out == first
+  expect run_main(["\r", "\x1b"]) == 0 and Stdout.out == first
 }
 
 test "a seed that's refused isn't printed" {
   Env.arguments = ["x"]
-  expect play([]) == 2 and Stdout.out.is_empty()
+  expect run_main([]) == 2 and Stdout.out.is_empty()
 }
 
 // Each place that a game can be left from, with the sales and then the keys that lead there, and
@@ -264,7 +264,7 @@ fn expect_seed_on_leaving(seed: Int, exit: Exit, by_escape: Bool) {
   Env.arguments = ["{seed}"]
   sales = sales_of(seed)[..exit.sales].map(sale => "\r{sale}\r").join("")
   leave = if by_escape { exit.escape } else { ctrl_c }
-  status = play(["{sales}{exit.keys}"] + leave.char_list().map(key => "{key}"))
+  status = run_main(["{sales}{exit.keys}"] + leave.char_list().map(key => "{key}"))
   expect status == if by_escape { 0 } else { 130 }
   expect parting_words() == "Seed {if exit is :next_game { seed +% 1 } else { seed }}.\n"
 }

@@ -1,5 +1,6 @@
 import ./flight
 import ./players { Player }
+import ./screens { is_braille }
 
 fn picture(text: Str, available: Tubes) -> List<Text> {
   var frame = Frame.new((8, 6))
@@ -47,7 +48,7 @@ fn dots_in(screen: Str) -> Set<(Int, Int)> {
   var dots = Set<(Int, Int)>()
   for row, text in screen.lines() {
     for column, cell in text.char_list() {
-      if not 0x2800 <= Int(cell) <= 0x28ff { continue }
+      if not is_braille(cell) { continue }
       for bit, (x, y) in places {
         if ((Int(cell) >> bit) & 1) == 1 { dots.add((2 * column + x, 4 * row + y)) }
       }

@@ -1,5 +1,6 @@
 import ./offer { Offer }
-import ./players { Player, counter_of, left_key, right_key }
+import ./players { Player, left_key, right_key }
+import ./screens { counter_of, rows_with_tubes }
 
 test "once the tubes have landed, the wall shows just the sign that was sold, all lit" {
   var player = Player(), shown = Frame.new((78, 12)), expected = Frame.new((78, 12))
@@ -53,7 +54,7 @@ test "the longest receipt fits, with letters as large as ever" {
   slip = player.press("")
   expect slip.contains("Monsieur Yves, for $180")
   expect not slip.contains("…") and slip.contains("walked out") and slip.contains("Esc quit")
-  expect slip.lines().count(row => row.chars.any(part => 0x2800 <= Int(part) <= 0x28ff)) == 6
+  expect rows_with_tubes(slip) == 6
 }
 
 test "a customer's thanks suit the sale" {

@@ -1,8 +1,4 @@
-fn stock_of(signs: [Str]) -> Stock {
-  var stock = Stock()
-  for sign in signs { stock.take_in(Word(sign)) }
-  stock
-}
+import ./fixtures { stock_of }
 
 fn Stock.rack_words(self) -> List<Text> { @rack.map(sign => sign.word.text) }
 

@@ -1,7 +1,8 @@
 // With seed 1, the shop has TAILOR, SALON and BARBER, and the first theme is games.
 import ./offer { best_offer }
 import ./palette
-import ./players { Player, left_key, right_key }
+import ./players { Player, down_key, left_key, right_key, up_key }
+import ./screens { rows_with_tubes }
 import ./tubes { Kind }
 import ./word { Word }
 
@@ -59,15 +60,15 @@ test "a key does the same however the terminal sends it" {
     ("\x7f", "\x08"),
     ("\r", "\r\n"),
     ("\r", "\x1bOM"),
-    ("\x1b[A", "\x1bOA"),
-    ("\x1b[B", "\x1bOB"),
-    ("\x1b[C", "\x1bOC"),
-    ("\x1b[D", "\x1bOD"),
+    (up_key, "\x1bOA"),
+    (down_key, "\x1bOB"),
+    (right_key, "\x1bOC"),
+    (left_key, "\x1bOD"),
   )
 
   // A scrolled book, the middle customer, a word that sells, a receipt, the help page and the quit
   // dialog.
-  before = each("\x1b[B", right_key, "12bingo", "12bingo\r", "bi\t", "12bingo\r\x1b")
+  before = each(down_key, right_key, "12bingo", "12bingo\r", "bi\t", "12bingo\r\x1b")
   var player = Player(), twin = Player()
   _ = player.press(before)
   _ = twin.press(before)
@@ -77,10 +78,10 @@ test "a key does the same however the terminal sends it" {
 test "the book narrows to what's typed, and scrolls to its end" {
   var player = Player()
   expect not player.press("").contains("yoyo")
-  expect player.press("\x1b[B".repeat(5)).contains("yoyo")
+  expect player.press(down_key.repeat(5)).contains("yoyo")
   expect player.press("po").contains("│ poker polo pool  ")
   expect player.press("x").contains("│ ace archery")
-  expect player.press("\x1b[B".repeat(5)).contains("yoyo")
+  expect player.press(down_key.repeat(5)).contains("yoyo")
 }
 
 test "a hint marks the words that fit, and costs the tip" {
@@ -95,7 +96,7 @@ test "a hint's marks are in sight, even if the book was scrolled" {
   (before, after) = each(("1", "?"), ("?", "1"))
   var player = Player()
   _ = player.press(before)
-  expect player.press("\x1b[B".repeat(5)).contains("yoyo")
+  expect player.press(down_key.repeat(5)).contains("yoyo")
   expect player.press(after).contains(" TAG ")
 }
 
@@ -202,7 +203,7 @@ test "the help page explains the counter and the sweep, under a title of full si
   expect screen.contains("walks") and screen.contains("comes back to an empty counter.")
   expect screen.contains("* sweeps the drawer into the scrap")
   expect ["$1,000 rent.", "$1,250", "$1,400"].all(amount => screen.contains(amount))
-  expect screen.lines().count(row => row.chars.any(part => is_braille(part))) == 6
+  expect rows_with_tubes(screen) == 6
 }
 
 test "Esc asks before it throws away a sale" {
@@ -255,8 +256,6 @@ test "a whole game can be played at any size" {
   expect player.app.game.order() is none
 }
 
-fn is_braille(part: Char) -> Bool { 0x2800 <= Int(part) <= 0x28ff }
-
 // The words and numbers on a screen, without its borders and pictures.
 fn wording(screen: Str) -> Set<Text> {
   parts = screen.replace("│", " ").replace("┃", " ").words().map(part => "{part}")
@@ -265,7 +264,7 @@ fn wording(screen: Str) -> Set<Text> {
 
 fn expect_as_much(roomy: Str, standard: Str) {
   expect not standard.contains("…") and not roomy.contains("…")
-  expect wording(roomy).has_all(wording(standard)) and roomy.chars.any(part => is_braille(part))
+  expect wording(roomy).has_all(wording(standard)) and rows_with_tubes(roomy) > 0
 }
 
 test "nothing is cut off at 80 by 24, and a larger screen shows as much" {
@@ -280,7 +279,7 @@ test "nothing is cut off at 80 by 24, and a larger screen shows as much" {
 }
 
 test "no keys lose a tube or leave the customer without a word" (seed: Int, choices: [u8; 30]) {
-  arrows: List<Str> = ["\x1b[B", left_key, right_key]
+  arrows: List<Str> = [down_key, left_key, right_key]
   keys = ["1", "2", "3", "4", "\r", "\r", " ", "?", "*", "q", "\x7f", "\t"] + arrows
   var player = Player(seed, (40, 16))
   for choice in choices {

@@ -1,8 +1,7 @@
 // With seed 1, the shop has TAILOR, SALON and BARBER.
 import ./catalog { built_in }
-import ./players {
-  Player, clue_of, counter_of, drawer_of, left_key, page_of, right_key, wall_of, wall_with,
-}
+import ./players { Player, down_key, left_key, right_key, up_key }
+import ./screens { clue_of, counter_of, drawer_of, page_of, wall_of, wall_with }
 
 test "only the signs that are apart light the typed word" {
   (keys, glass) = each(("", ""), ("1", "TAILOR"), ("2", "SALON"), ("12", "TAILORSALON"), ("11", ""))
@@ -265,7 +264,7 @@ test "a sweep's message stays until the next key, even one that does nothing" {
   player.session.resize((100, 30))
   expect player.press("").contains(message)
 
-  next = player.press(each("a", "1", "9", "-", "\r", left_key, "\x1b[A", "\x1b[B", "\t\t", "\x1bn"))
+  next = player.press(each("a", "1", "9", "-", "\r", left_key, up_key, down_key, "\t\t", "\x1bn"))
   expect not next.contains(message) and next.contains("Esc quit")
 }
 
