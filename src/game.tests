@@ -1,12 +1,6 @@
+import ./sales { wasteful_sale, wasteful_sales }
+
 fn Game.chosen_order(self) -> Order { @order() else panic("the game is over") }
-
-fn Game.take_all_apart(edit self) {
-  for hook in 0..@stock.rack.size { @set_apart(hook, true) }
-}
-
-fn Game.accepted_words(self) -> List<Word> {
-  @chosen_order().theme.words.filter(each => @refusal(each) is none)
-}
 
 test "a word that's off the theme or short of tubes is refused" {
   var game = Game(1)
@@ -14,28 +8,30 @@ test "a word that's off the theme or short of tubes is refused" {
   expect game.refusal(sign) == :short_of(sign.tubes)
   expect game.sell(sign) fails :short_of(_)
 
-  game.take_all_apart()
-  expect game.sell(Word(each("", "I", "ZZZ"))) fails :off_theme
+  stray = wasteful_sale(game, Word(each("", "I", "ZZZ")))
+  expect stray.make(edit game) fails :off_theme
   expect game.till == 0 and game.stock.rack.size == 3
 }
 
 test "a hint forfeits the tips for one order only" {
   var game = Game(1)
-  game.take_all_apart()
   game.take_hint()
-  sign = game.accepted_words()[0]
-  game.sell(sign)
-  expect game.till == 10 * sign.text.size and not game.had_hint
+  sale = wasteful_sales(game)[0]
+  sale.make(edit game)
+  expect game.till == 10 * sale.sign.text.size and not game.had_hint
+}
+
+fn Game.sell_wastefully(edit self, pick: u8) {
+  possible = wasteful_sales(self)
+  expect not possible.is_empty()
+  possible[pick % possible.size].make(edit self)
 }
 
 test "even the most wasteful player can serve every customer" (seed: Int, picks: [u8; 12]) {
   var game = Game(seed), tubes_in = game.stock.on_hand().total()
   for pick in picks {
-    game.take_all_apart()
     trade_ins = game.chosen_order().trade_ins
-    choices = game.accepted_words()
-    expect not choices.is_empty()
-    game.sell(choices[pick % choices.size])
+    game.sell_wastefully(pick)
     expect game.stock.rack.map(sign => sign.word) == trade_ins
 
     tubes_in += trade_ins.sum(sign => sign.tubes.total())
@@ -58,9 +54,7 @@ fn trade_ins_brought(seed: Int, picks: [u8; 12]) -> List<Text> {
     newcomers = game.counter.waiting.last_items(game.counter.arrivals - brought.size)
     brought += newcomers.map(each => each.trade_ins.map(sign => sign.text).join("+"))
     game.choose(pick % game.counter.waiting.size)
-    game.take_all_apart()
-    choices = game.accepted_words()
-    game.sell(choices[pick % choices.size])
+    game.sell_wastefully(pick)
   }
 
   brought
@@ -77,7 +71,7 @@ test "a seed brings the same trade-ins however it's played" (
   for at, signs in one { expect signs.contains("+") == (at % 3 == 2) }
 }
 
-// These are from the game that had one customer at a time.
+// Players pass seeds on, so what one brings mustn't change.
 test "a seed keeps its opening signs and its trade-ins" (picks: [u8; 12]) {
   (seed, rack, brought) = each(
     (
@@ -98,16 +92,16 @@ test "a seed keeps its opening signs and its trade-ins" (picks: [u8; 12]) {
 
 fn after_wasteful_sale(seed: Int, sign: Str) -> Game {
   var game = Game(seed)
-  game.take_all_apart()
-  game.sell(Word(sign))
+  wasteful_sale(game, Word(sign)).make(edit game)
   game
 }
 
 test "a sweep may leave a customer just one word, from a sign that's still whole" {
   var game = after_wasteful_sale(1, "ACE")
   expect game.sweep() == :swept(12) and game.sweep() == :empty
-  game.take_all_apart()
-  expect game.accepted_words().size == 1
+  possible = wasteful_sales(game)
+  expect possible.size == 1
+  expect possible[0].make(edit game) succeeds
 }
 
 // With seed 17, all three need it, so a sweep would leave no sale to make.

@@ -4,8 +4,7 @@ import system { FakeEnv, FakeLog, FakeStdin, FakeStdout }
 import unix { FakeTerminal }
 import extra/tui { Color, Frame, Pane, Run }
 import ./game { Game, orders_per_game }
-import ./offer { best_offer }
-import ./players { right_key }
+import ./sales { best_sale, wasteful_sales }
 
 with Env = FakeEnv.new(),
   Log = FakeLog.new(),
@@ -126,39 +125,24 @@ test "with 256 colors or more, a sign glows and the quiet colors keep their tint
   expect colors_of(screen, "⣿").1 != colors_of(screen, "Paid").1
 }
 
-// For each order of a game, the keys that type its best sale, and the till after that's sold.
-fn best_sales(seed: Int) -> List<(Text, Int)> {
-  var game = Game(seed), sales = List<(Text, Int)>()
-  while best_offer(game) is some(best) {
-    place = game.counter.waiting.find_where(order => order.theme.customer == best.customer)
-      else panic("the buyer is waiting")
-    game.choose(place)
-    var keys = right_key.repeat(place)
-    for hook, sign in copy game.stock.rack {
-      if not best.taken_apart.has(sign.word) { continue }
-      game.set_apart(hook, true)
-      keys += "{hook + 1}"
-    }
-
-    game.sell(best.sign)
-    sales.push(("{keys}{best.sign.text}", game.till))
+test "the till turns green once it has the rent, and only the twelfth receipt closes up" {
+  var game = Game(1), keys = List<Text>(), tills = List<Int>()
+  for _ in 0..12 {
+    sale = best_sale(game)
+    sale.make(edit game)
+    keys.push("\r{sale.keys()}\r")
+    tills.push(game.till)
   }
 
-  sales
-}
-
-test "the till turns green once it has the rent, and only the twelfth receipt closes up" {
-  sales = best_sales(1)
-  frames = frames_on("xterm-256color", 1, sales.map(sale => "\r{sale.0}\r"))
-  for at, (_, till) in sales {
-    slip = frames.first_where(frame => frame.text().contains("Sold {at + 1}/12"))
+  expect game.till >= 1000
+  frames = frames_on("xterm-256color", 1, keys)
+  for at, till in tills {
+    frame = frames.first_where(each => each.text().contains("Sold {at + 1}/12"))
       else panic("each sale has a receipt")
-    expect slip.text().contains(if at < 11 { "Enter next customer" } else { "Enter close up" })
-    expect colors_of(slip.runs(), "${till.with_commas()}").0
+    expect frame.text().contains(if at < 11 { "Enter next customer" } else { "Enter close up" })
+    expect colors_of(frame.runs(), "${till.with_commas()}").0
       == if till < 1000 { yellow_of_256 } else { green_of_256 }
   }
-
-  expect sales.size == 12 and sales[11].1 >= 1000
 }
 
 test "NO_COLOR leaves out every color, even gray" {
@@ -169,19 +153,16 @@ test "NO_COLOR leaves out every color, even gray" {
 }
 
 // For each order of a game, the keys that sweep, take every sign apart and type a word that sells.
-fn sales_of(seed: Int) -> List<Text> {
-  var game = Game(seed), sales = List<Text>()
+fn wasteful_keys(seed: Int) -> List<Text> {
+  var game = Game(seed), keys = List<Text>()
   for _ in 0..orders_per_game {
     _ = game.sweep()
-    for hook in 0..game.stock.rack.size { game.set_apart(hook, true) }
-    order = game.order() else panic("the game ended early")
-    sign = order.theme.words.first_where(each => game.refusal(each) is none)
-      else panic("the player is stuck")
-    game.sell(sign)
-    sales.push("*1234{sign.text}")
+    sale = wasteful_sales(game)[0]
+    sale.make(edit game)
+    keys.push("*{sale.keys()}")
   }
 
-  sales
+  keys
 }
 
 fn expect_legible(run: Run) {
@@ -205,7 +186,7 @@ test "with 16 colors, every frame of a game is bright or gray on black, with gra
   // The help page, a refusal, a sweep, a hint and a word with dark tubes.
   detours: List<Text> = ["\t", "\t", "\r", "*", "?", "quizwomb", " "]
   var keys: List<Text> = ["\r"]
-  for sale in sales_of(seed) { keys += detours + [sale, "\r", "\x1b", "n", "\r"] }
+  for sale in wasteful_keys(seed) { keys += detours + [sale, "\r", "\x1b", "n", "\r"] }
 
   frames = frames_on("xterm", seed, keys)
   for title in ["Letters", "Old signs", "Receipt", "Shut the shop?", "Your street"] {
@@ -262,7 +243,7 @@ table Exit     | sales: Size | keys: Str | escape: Str {
 
 fn expect_seed_on_leaving(seed: Int, exit: Exit, by_escape: Bool) {
   Env.arguments = ["{seed}"]
-  sales = sales_of(seed)[..exit.sales].map(sale => "\r{sale}\r").join("")
+  sales = wasteful_keys(seed)[..exit.sales].map(sale => "\r{sale}\r").join("")
   leave = if by_escape { exit.escape } else { ctrl_c }
   status = run_main(["{sales}{exit.keys}"] + leave.char_list().map(key => "{key}"))
   expect status == if by_escape { 0 } else { 130 }

@@ -1,26 +1,12 @@
 import ./game { orders_per_game, rent }
-
-fn sell(edit game: Game, offer: Offer) {
-  place = game.counter.waiting.find_where(each => each.theme.customer == offer.customer)
-  game.choose(place else panic("an offer is to someone who's waiting"))
-
-  // The rack may hold two signs that say the same.
-  var wanted = copy offer.taken_apart
-  for hook in 0..game.stock.rack.size {
-    at = wanted.find(game.stock.rack[hook].word)
-    game.set_apart(hook, at is not none)
-    if at is some(found) { _ = wanted.remove(found) }
-  }
-
-  game.sell(offer.sign)
-}
+import ./sales { sale_of }
 
 // Takes the best sale each time, which has to pay what it says.
 fn best_takings(seed: Int) -> Int {
   var game = Game(seed)
   while best_offer(game) is some(offer) {
     expected = game.till + offer.pay
-    sell(edit game, offer)
+    sale_of(game, offer).make(edit game)
     expect game.till == expected
   }
 

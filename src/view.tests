@@ -1,7 +1,7 @@
 // With seed 1, the shop has TAILOR, SALON and BARBER, and the first theme is games.
-import ./offer { best_offer }
 import ./palette
 import ./players { Player, down_key, left_key, right_key, up_key }
+import ./sales { Sale, best_sale, wasteful_sales }
 import ./screens { rows_with_tubes }
 import ./tubes { Kind }
 import ./word { Word }
@@ -131,36 +131,27 @@ test "the tubes fly for under two seconds, and then the screen is still" {
   expect player.press("") != start and player.session.next_timeout() is none
 }
 
-// Types the best offer for each order, or else the shortest word that all the signs can make.
-// It stops at the last receipt.
-fn Player.serve_all(edit self, is_careful: Bool) {
+fn shortest_wasteful_sale(game: Game) -> Sale {
+  wasteful_sales(game).min_by(sale => sale.sign.text.size) else panic("nothing fits")
+}
+
+// Types a sale for each order, and stops at the last receipt.
+fn Player.serve_all(edit self, next_sale: fn(Game) -> Sale) {
   for served in 0..orders_per_game {
     if served > 0 { _ = @press("\r") }
-    best = best_offer(@app.game) else panic("the game ended early")
-    place = @app.game.counter.waiting.find_where(each => each.theme.customer == best.customer)
-    if is_careful {
-      _ = @press(right_key.repeat(place else panic("the buyer is waiting")))
-    }
-
-    for hook, sign in copy @app.game.stock.rack {
-      if best.taken_apart.has(sign.word) or not is_careful { _ = @press("{hook + 1}") }
-    }
-
-    order = @app.game.order() else panic("there's an offer")
-    fitting = order.theme.words.filter(each => @app.game.refusal(each) is none)
-    shortest = fitting.min_by(each => each.text.size) else panic("nothing fits")
-    _ = @press("{if is_careful { best.sign.text } else { shortest.text }}\r")
+    _ = @press("{next_sale(@app.game).keys()}\r")
   }
 }
 
-fn Player.finish(edit self, is_careful: Bool) -> Text {
-  @serve_all(is_careful)
+// Goes on to the ending, and returns its text.
+fn Player.finish(edit self, next_sale: fn(Game) -> Sale) -> Text {
+  @serve_all(next_sale)
   @press("\r")
 }
 
 test "a careful player makes the rent, and N starts another game" {
   var player = Player()
-  expect player.finish(true).contains("Your street") and player.app.game.till >= rent
+  expect player.finish(best_sale).contains("Your street") and player.app.game.till >= rent
   expect not player.press("\r").contains("landlord")
   expect player.press("n").contains("Sold 0/12") and player.app.seed == 2
   expect player.app.game.stock == Game(2).stock
@@ -170,7 +161,7 @@ test "a careful player makes the rent, and N starts another game" {
 test "a wasteful player is evicted, and R starts the same game again" {
   var player = Player()
   opening = player.press("")
-  expect player.finish(false).contains("The landlord has come")
+  expect player.finish(shortest_wasteful_sale).contains("The landlord has come")
   expect player.press("r") == opening
 }
 
@@ -217,13 +208,13 @@ test "Esc asks before it throws away a sale" {
 
 test "Esc asks on the last receipt too, since the ending is still to come" {
   var player = Player()
-  player.serve_all(false)
+  player.serve_all(shortest_wasteful_sale)
   expect player.press("\x1b").contains("Shut the shop?") and not player.session.has_quit()
 }
 
 test "Esc doesn't ask once the ending is shown" {
   var player = Player()
-  _ = player.finish(false)
+  _ = player.finish(shortest_wasteful_sale)
   _ = player.press("\x1b")
   expect player.session.has_quit()
 }
@@ -245,14 +236,15 @@ test "* does nothing on the receipt, the help page or the quit dialog" {
 
 test "* does nothing at the ending" {
   var player = Player()
-  expect player.finish(false) == player.press("*") and player.app.game.stock.drawer.total() > 0
+  expect player.finish(shortest_wasteful_sale) == player.press("*")
+    and player.app.game.stock.drawer.total() > 0
 }
 
 test "a whole game can be played at any size" {
   var player = Player(2, each((1, 1), (20, 5), (60, 18), (200, 60)))
   _ = player.press("\t")
   _ = player.press("\t")
-  _ = player.finish(false)
+  _ = player.finish(shortest_wasteful_sale)
   expect player.app.game.order() is none
 }
 
@@ -275,7 +267,7 @@ test "nothing is cut off at 80 by 24, and a larger screen shows as much" {
 
   roomy.app = App.skipping_help(1)
   standard.app = roomy.app
-  expect_as_much(roomy.finish(false), standard.finish(false))
+  expect_as_much(roomy.finish(shortest_wasteful_sale), standard.finish(shortest_wasteful_sale))
 }
 
 test "no keys lose a tube or leave the customer without a word" (seed: Int, choices: [u8; 30]) {
