@@ -9,6 +9,9 @@ import ./vocabulary { Theme }
 // The model keeps a list with an item for each tube, and uses none of the game's arithmetic.
 data Model {
   rack: List<Word>,
+  // How many tubes have ever come into the shop.
+  taken_in: Int,
+  sold: List<Word> = [],
   drawer: List<Kind> = [],
   scrap: List<Kind> = [],
   till: Int = 0,
@@ -68,6 +71,9 @@ fn in_dollars(paid: Quote) -> Text {
 
 data Plan { customer: Text, apart: List<Int>, sign: Word }
 
+// The keys that take its signs apart, or put them together again.
+fn Plan.hook_keys(self) -> Text { @apart.map(hook => "{hook + 1}").join("") }
+
 // Every way to fill the order.
 fn Model.plans(self, theme: Theme) -> List<Plan> {
   var choices: List<List<Int>> = [[]]
@@ -100,7 +106,9 @@ fn Model.after_sale(self, plan: Plan, order: Order, had_hint: Bool) -> Model {
   everything = drawer + pieces(rack)
   waiting = others.filter(each => not fitting(each.theme, everything).is_empty())
   gone = others.filter(each => fitting(each.theme, everything).is_empty())
-  Model { rack, drawer, scrap, till, served, waiting, gone, arrivals: @arrivals }
+  taken_in = @taken_in + pieces(order.trade_ins).size
+  sold = @sold + [plan.sign]
+  Model { rack, taken_in, sold, drawer, scrap, till, served, waiting, gone, arrivals: @arrivals }
 }
 
 // Returns what the screen should say.
@@ -228,7 +236,7 @@ fn Model.check_sweep(edit self, edit player: Player, edit rng: Rng) -> Text {
     sign: chosen.theme.words[rng.below(chosen.theme.words.size)],
   }
 
-  hooks = plan.apart.map(hook => "{hook + 1}").join("")
+  hooks = plan.hook_keys()
   screen = player.press("{right_key.repeat(place)}{hooks}{plan.sign.text}*")
   report = @sweep()
   expect says(screen, report)
@@ -252,9 +260,9 @@ fn Model.verdict(self, plan: Plan, order: Order, had_hint: Bool) -> Text {
   if scrapped == 0 { terms } else { "{terms}, and scraps {scrapped.with_noun("tube", "tubes")}" }
 }
 
-fn Model.ledger(self, taken_in: Int, street: [Word]) -> Text {
-  "{taken_in} tubes taken in = {@drawer.size + pieces(@rack).size} in stock"
-    + " + {pieces(street).size} sold + {@scrap.size} scrap"
+fn Model.ledger(self) -> Text {
+  "{@taken_in} tubes taken in = {@drawer.size + pieces(@rack).size} in stock"
+    + " + {pieces(@sold).size} sold + {@scrap.size} scrap"
 }
 
 fn Model.sources(self, plan: Plan) -> Text {
@@ -295,23 +303,81 @@ fn Model.check_receipt(self, screen: Str, plan: Plan, order: Order, had_hint: Bo
   expect says(screen, "In drawer {tally(after.drawer).in_words()}")
   expect says(screen, "Scrapped {tally(without(after.scrap, @scrap)).in_words()}")
   expect says(screen, "Traded in {order.trade_ins.map(sign => sign.text).join(" + ")}")
+  expect says(screen, "Ledger {after.ledger()}")
 
   names = after.gone.map(each => each.theme.customer).join(" and ")
   expect says(screen, "Counter {names} walked out: no word in reach.") == (names != "")
   expect screen.contains("walked out") == (names != "") and not screen.contains("…")
 }
 
+fn Model.check_ending(self, screen: Str, seed: Int) {
+  expect screen.contains("The landlord has come") == (@till < 1000)
+  expect screen.contains("the lights stay on") == (1000 <= @till < 1250)
+  expect screen.contains("people cross town") == (1250 <= @till < 1400)
+  expect screen.contains("afford new glass") == (@till >= 1400)
+  expect screen.words().list().join(" ").contains("{@ledger()}. Seed {seed}.")
+  for row in @sold.chunks(4) { expect says(screen, row.map(sign => sign.text).join(" ")) }
+}
+
 // A hoarder takes as few signs apart as will do, so the rack fills up.
 type Habit = greedy | hoarder | careless
 
-fn Model.choose(self, plans: [Plan], habit: Habit, edit rng: Rng) -> Plan {
-  chosen: Plan? = match habit {
+// What the player does to make one sale.
+data Moves {
+  plan: Plan,
+  // The buyer's place at the counter.
+  place: Int,
+  takes_hint: Bool,
+  // Any word from the buyer's book, which is tried first on the same bench.
+  guess: Word,
+  is_guess_short: Bool,
+}
+
+fn Model.pick_moves(self, plans: [Plan], habit: Habit, edit rng: Rng) -> Moves {
+  picked: Plan? = match habit {
     :greedy => plans.max_by(plan => @worth(plan))
     :hoarder => plans.min_by(plan => (plan.apart.size, plan.sign.tubes.total()))
     :careless => rng.choice(plans)
   }
 
-  chosen else panic("the player is stuck")
+  plan = picked else panic("the player is stuck")
+  place = @waiting.find_where(order => order.theme.customer == plan.customer)
+    else panic("a plan is for someone who's waiting")
+  takes_hint = rng.below(4) == 0
+  words = @waiting[place].theme.words
+  guess = words[rng.below(words.size)]
+  is_guess_short = not plans.has(Plan { ..plan, sign: guess })
+  Moves { plan, place, takes_hint, guess, is_guess_short }
+}
+
+// Presses every key up to the Enter that sells, and checks the workshop along the way.
+fn Model.check_moves(self, edit player: Player, moves: Moves) {
+  plan = moves.plan
+  order = @waiting[moves.place]
+  if moves.takes_hint { _ = player.press("?") }
+  _ = player.press(plan.hook_keys())
+
+  // Go past the right end, and then back to the buyer.
+  @check_counter(player.press(right_key.repeat(3)), @waiting[@waiting.size - 1])
+  _ = player.press(left_key.repeat(@waiting.size - 1 - moves.place))
+  marked: List<Word> = if moves.takes_hint { fitting(order.theme, @bench(plan.apart)) } else { [] }
+  check_book(edit player, order.theme, marked)
+
+  // Press Enter on the guess only if it should be refused.
+  tried = player.press("{moves.guess.text}{if moves.is_guess_short { "\r" } else { "" }}")
+  @check_workshop(tried, Plan { ..plan, sign: moves.guess }, order, moves.takes_hint)
+  @check_workshop(player.press(" {plan.sign.text}"), plan, order, moves.takes_hint)
+}
+
+// Sells the word that's typed, and checks and leaves its receipt. Returns the model after the sale.
+fn Model.check_sale(self, edit player: Player, moves: Moves, plans: [Plan]) -> Model {
+  order = @waiting[moves.place]
+  after = @after_sale(moves.plan, order, moves.takes_hint)
+  slip = player.press("\r")
+  @check_receipt(slip, moves.plan, order, moves.takes_hint)
+  @check_best_sale(slip, plans, after.till - @till)
+  _ = player.press("\r")
+  after
 }
 
 type Rarity =
@@ -329,75 +395,57 @@ type Rarity =
   | nothing_to_sweep
   | sweep_refused
 
+fn those_that_happened(events: [(Rarity, Bool)]) -> List<Rarity> {
+  events.filter(event => event.1).map(event => event.0)
+}
+
+fn Model.rarities_of_sweep(self, report: Str) -> List<Rarity> {
+  those_that_happened([
+    (:one_tube_swept, report.starts_with("Swept 1 ")),
+    (:twelfth_order_swept, report.starts_with("Swept") and @served.size == 11),
+    (:nothing_to_sweep, report.contains("empty")),
+    (:sweep_refused, report.starts_with("Not swept")),
+  ])
+}
+
+fn Model.rarities_of_sale(self, moves: Moves, after: Model) -> List<Rarity> {
+  plan = moves.plan
+  order = @waiting[moves.place]
+  those_that_happened([
+    (:anagram, pay(plan.sign, @bench(plan.apart), moves.takes_hint).bonus > 0),
+    (:hinted_tip, after.till - @till < @worth(plan)),
+    (:only_leftovers, plan.apart.is_empty()),
+    (:sign_pushed_off, @rack.size - plan.apart.size + order.trade_ins.size > 4),
+    (:refusal, moves.is_guess_short),
+    (:comeback, @served.has(order.theme.name)),
+    (:walk_out, not after.gone.is_empty()),
+    (:vacancy, @waiting.size < 3),
+    (:thirteenth_arrival, @arrivals > 12),
+  ])
+}
+
 // `sweeps` says in which orders to press *. Returns the rarer things that happened in the game.
 fn play(seed: Int, habit: Habit, sweeps: [Bool; 12] = [false; 12]) -> Set<Rarity> {
   var player = Player(seed), rng = random.new(seed), seen = Set<Rarity>()
-  var model = Model { rack: player.app.game.stock.rack.map(sign => sign.word) }
-  var taken_in = pieces(model.rack).size, street = List<Word>()
+  rack = player.app.game.stock.rack.map(sign => sign.word)
+  var model = Model { rack, taken_in: pieces(rack).size }
   for is_sweeping in sweeps {
     model.admit(player.app.game.counter.waiting)
     model.check_counter(player.press(""), model.waiting[0])
     if is_sweeping {
       report = model.check_sweep(edit player, edit rng)
-      if report.starts_with("Swept 1 ") { seen.add(:one_tube_swept) }
-      if report.starts_with("Swept") and model.served.size == 11 { seen.add(:twelfth_order_swept) }
-      if report.contains("empty") { seen.add(:nothing_to_sweep) }
-      if report.starts_with("Not swept") { seen.add(:sweep_refused) }
+      seen.extend(model.rarities_of_sweep(report))
     }
 
     plans = model.all_plans()
-    plan = model.choose(plans, habit, edit rng)
-    place =
-      model.waiting.find_where(each => each.theme.customer == plan.customer) else panic("whose?")
-    order = copy model.waiting[place]
-    had_hint = rng.below(4) == 0
-    if had_hint { _ = player.press("?") }
-    _ = player.press(plan.apart.map(hook => "{hook + 1}").join(""))
-
-    // Go past the right end, and then back to the buyer.
-    model.check_counter(player.press(right_key.repeat(3)), model.waiting[model.waiting.size - 1])
-    _ = player.press(left_key.repeat(model.waiting.size - 1 - place))
-    marked: List<Word> = if had_hint { fitting(order.theme, model.bench(plan.apart)) } else { [] }
-    check_book(edit player, order.theme, marked)
-
-    // First try any word from the book, and press Enter on it if that should be refused.
-    guess = Plan { ..plan, sign: order.theme.words[rng.below(order.theme.words.size)] }
-    is_short = not plans.has(guess)
-    tried = player.press("{guess.sign.text}{if is_short { "\r" } else { "" }}")
-    model.check_workshop(tried, guess, order, had_hint)
-    model.check_workshop(player.press(" {plan.sign.text}"), plan, order, had_hint)
-
-    slip = player.press("\r")
-    model.check_receipt(slip, plan, order, had_hint)
-    after = model.after_sale(plan, order, had_hint)
-    paid = after.till - model.till
-    model.check_best_sale(slip, plans, paid)
-
-    taken_in += pieces(order.trade_ins).size
-    street.push(plan.sign)
-    expect says(slip, "Ledger {after.ledger(taken_in, street)}")
-
-    if slip.contains("anagram bonus") { seen.add(:anagram) }
-    if paid < model.worth(plan) { seen.add(:hinted_tip) }
-    if plan.apart.is_empty() { seen.add(:only_leftovers) }
-    if model.rack.size - plan.apart.size + order.trade_ins.size > 4 { seen.add(:sign_pushed_off) }
-    if model.served.has(order.theme.name) { seen.add(:comeback) }
-    if not after.gone.is_empty() { seen.add(:walk_out) }
-    if model.waiting.size < 3 { seen.add(:vacancy) }
-    if model.arrivals > 12 { seen.add(:thirteenth_arrival) }
-    if is_short { seen.add(:refusal) }
+    moves = model.pick_moves(plans, habit, edit rng)
+    model.check_moves(edit player, moves)
+    after = model.check_sale(edit player, moves, plans)
+    seen.extend(model.rarities_of_sale(moves, after))
     model = after
-    _ = player.press("\r")
   }
 
-  ending = player.press("")
-  expect ending.contains("The landlord has come") == (model.till < 1000)
-  expect ending.contains("the lights stay on") == (1000 <= model.till < 1250)
-  expect ending.contains("people cross town") == (1250 <= model.till < 1400)
-  expect ending.contains("afford new glass") == (model.till >= 1400)
-  expect ending.words().list().join(" ").contains("{model.ledger(taken_in, street)}. Seed {seed}.")
-  for row in street.chunks(4) { expect says(ending, row.map(sign => sign.text).join(" ")) }
-
+  model.check_ending(player.press(""), seed)
   seen
 }
 
