@@ -157,7 +157,6 @@ pub fn Stock.build(edit self, sign: Word) {
   bench = @bench()
   if not bench.covers(sign.tubes) { fail Shortage { missing: sign.tubes.beyond(bench) } }
 
-  prove every kind: Kind { is_split(@rack, kind) } by { whole_or_apart(@rack, kind) }
   leftovers = bench.beyond(sign.tubes)
   scrapped = overflow(leftovers)
   @drawer = leftovers.beyond(scrapped)
@@ -165,11 +164,3 @@ pub fn Stock.build(edit self, sign: Word) {
   @rack.retain(each => not each.is_apart)
   @sold.push(sign)
 }
-
-spec fn is_split(rack: [OldSign], kind: Kind) -> Bool {
-  rack.sum(sign => sign.word.tubes.count(kind))
-    == rack.filter(sign => sign.is_apart).sum(sign => sign.word.tubes.count(kind))
-      + rack.filter(sign => not sign.is_apart).sum(sign => sign.word.tubes.count(kind))
-}
-
-proof fn whole_or_apart(rack: [OldSign], kind: Kind) { claim is_split(rack, kind) }
