@@ -1,65 +1,47 @@
 # Notes
 
-## Open questions
-None.
-
 ## Rules that must always hold
-1. No tube vanishes or comes from nowhere: each is in stock, in a sign or recorded as scrap.
+1. No tube vanishes: each is in stock, in a sign or recorded as scrap. A sale keeps my leftovers and the
+   buyer's trade-ins for the next order, and only scraps what has no room. A sweep only scraps the
+   drawer's tubes, and never changes the till, an old sign, who's waiting or what they'll trade in.
 2. I never get new glass. After opening day, tubes only arrive in a buyer's trade-ins.
 3. My word is accepted exactly when it's on the chosen customer's theme and all its tubes are on the
    bench.
-4. A word that's refused costs me nothing.
+4. A refused word, choosing a customer, an arrival or a walk-out costs me nothing: none of them moves a
+   tube or a dollar.
 5. I'm never stuck: until the twelfth sale someone is always waiting, nobody waits twice over, and
    everyone waiting has a word that I can build now, counting the signs that are still whole.
-6. My leftovers and the buyer's trade-ins are there for the next order. Only what has no room, or
-   what I sweep out, is scrapped.
-7. The screen doesn't lie: a tube lights up exactly when I have it, and I'm paid what was quoted.
-8. A star never lies and is never missing: with no hint, following its clue can earn the anagram
+6. The screen doesn't lie: a tube lights up exactly when I have it, and I'm paid what was quoted.
+7. A star never lies and is never missing: with no hint, following its clue can earn the anagram
    bonus, and nobody without one can pay it.
-9. Choosing a customer, an arrival or a walk-out never moves a tube or a dollar.
-10. A sweep moves only the drawer's tubes, and each one that it moves is recorded as scrap.
-11. A sweep never changes the till, an old sign, who's waiting or what they'll trade in.
-12. With 16 colors, no text or tube is dark blue on black, or on a background of its own hue.
-13. A tube that's wholly on the wall is drawn in one piece. Dots that touch at a corner are joined.
-14. Opening and closing the help page leaves the book as it was, whatever keys I press on that page.
+8. With 16 colors, no text or tube is dark blue on black, or on a background of its own hue.
+9. A tube that's wholly on the wall is drawn in one piece. Dots that touch at a corner are joined.
+10. Opening and closing the help page leaves the book as it was, whatever keys I press on that page.
 
 ## Other rules
-- The shop opens with three old signs and an empty drawer.
-- Up to three customers wait, in order of arrival. Choosing one is free, and keeps the typed word and
-  the signs that are apart. Each order starts with the leftmost chosen.
-- A clue is for the longest anagram, then the fewest signs, then the lowest hook numbers, so 1 and 4
-  come before 2 and 3. Taking signs apart or taking a hint changes no star or clue, but a sweep may.
-- In the workshop, `*` sweeps the whole drawer into the scrap, for free and for good. It keeps the
-  typed word, the signs that are apart, any hint and the chosen customer.
-- A sweep that would leave anyone waiting with no word in reach changes nothing, and the screen names
-  the leftmost of them. Nobody walks out for a sweep.
-- What `*` did is shown in place of the bottom row of keys until the next key, whatever that is.
-- A receipt's "Scrapped" leaves out swept tubes, and its ledger counts them. Its best sale is from the
-  stock at the sale, with no further sweeping.
-- After a sale, anyone with no word in reach walks out with their trade-ins, and still counts as new.
-  Then the empty places fill. After the twelfth sale, nobody walks out or arrives.
-- Arrivals come one at a time, from those who aren't waiting and have a word in reach. Someone already
-  served only comes if the counter would otherwise be empty. More words in reach come first, counting
-  up to six, and then a star. The seed settles ties.
-- A seed fixes the opening signs, and what its nth arrival brings: two signs for every third, and
-  otherwise one. So someone who walks out and arrives again brings the trade-ins of their new turn.
-- A sale uses up every sign that's apart, even one whose tubes the word didn't need.
-- At 80 columns the bench draws up to 19 tubes of a kind. A longer row ends in "…", beside its count.
-- With 16 colors, quiet text, dark tubes and all borders are gray, even the quit dialog's, and the wall
-  is plain black, with no glow. The four kinds of tube have four different colors.
-- A dark tube is thinner than a lit one, so that they differ without color.
-- No old sign is in any book, so none can be sold again as it is.
-- A hint lasts until the next sale, and costs its tip and bonus, whoever buys.
+- Among equally long anagrams, a clue is for the fewest signs, and then the lowest hook numbers, so 1
+  and 4 come before 2 and 3.
+- The receipt's best sale is from the stock at the sale, with no hint and no further sweeping. If the
+  sale that was made paid as much, it says "Yours!" instead.
+- Among best sales that pay the same, the receipt names the one with the fewest tubes apart, then the
+  leftmost customer, then the one that spares the newest sign in which they differ, so hooks 2 and 3
+  come before 1 and 4, and then the word that's first in the alphabet.
+- A receipt's "Scrapped" leaves out swept tubes, and its ledger counts them. It names anyone who walked
+  out.
+- What `*` did is shown in place of the bottom row of keys until the next key, whatever that is. A
+  refused sweep names the leftmost customer who needs the drawer.
+- Trade-ins go by the count of arrivals, so someone who walks out and arrives again brings those of
+  their new turn.
 - After a hint, the words that fit come first in the book. The book goes back to its top whenever
   its list changes, and otherwise keeps its place.
-- The receipt's best sale covers everyone who was waiting, and names the customer. If the sale that
-  was made paid as much, it says "Yours!" instead. Among equals, it takes the one that takes the fewest
-  tubes apart, and then the leftmost customer.
-- Takings under $1,000 end in EVICTED. $1,000 earns OPEN, $1,250 FAMOUS and $1,400 LEGEND.
-- After the last order, N starts the next seed and R replays this one.
-- Ctrl-H is Backspace, since some terminals send it that way. Ctrl-U clears the word.
-- Nothing is saved. Esc asks first if a game has sales in it, until its ending is shown. Ctrl-C
-  doesn't ask.
-- Leaving by Esc or Ctrl-C, from any screen, puts the terminal back and then prints the current game's
-  seed on standard output, as in "Seed 987654." The exit status is 0 for Esc, and 130 for Ctrl-C.
-  A signal from outside, such as SIGTERM, prints no seed.
+- At 80 columns the bench draws up to 19 tubes of a kind. A longer row ends in "…", beside its count.
+- With 16 colors, quiet text, dark tubes and all borders are gray, even the quit dialog's, and the wall
+  is plain black. The four kinds of tube have four different colors.
+- A dark tube is thinner than a lit one, so that they differ without color.
+- The ending is EVICTED for takings under $1,000, and OPEN from there until FAMOUS. There, N starts the
+  next seed and R replays this one. After the largest seed comes the smallest.
+- Ctrl-H is Backspace, since some terminals send it that way. Ctrl-U clears the word. Alt-Y counts as
+  Esc and then Y, so it can quit at once. Pasted text is ignored.
+- The seed that's printed on quitting is the current game's. It goes to standard output once the terminal
+  is put back, as in "Seed 987654." The exit status is 0 for Esc, and 130 for Ctrl-C. A signal from
+  outside, such as SIGTERM, prints no seed.
