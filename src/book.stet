@@ -21,12 +21,8 @@ pub fn show(game: Game, theme: Theme, typed: Str, rows: Size) {
   })
 }
 
-// A list forgets its place as soon as a frame leaves it out. So this shows the book in no rows, and
-// stops the keys that would scroll it unseen.
-pub fn keep_place(game: Game, theme: Theme, typed: Str) {
-  ui.intercept_keys(event => event is :key(:up | :down | :page_up | :page_down | :home | :end, _))
-  show(game, theme, typed, 0)
-}
+// A list forgets its place as soon as a frame leaves it out, so this shows the book in no rows.
+pub fn keep_place(game: Game, theme: Theme, typed: Str) { show(game, theme, typed, 0) }
 
 // With a hint, the words that fit the bench come first.
 fn entries(game: Game, words: [Word]) -> List<Run> {

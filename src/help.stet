@@ -19,19 +19,22 @@ const title_columns = 40
 const letters_per_row = 9
 const symbols_per_letter = 6
 
-// Returns false for a key that means nothing here.
-pub fn handle(edit app: App, event: Event) -> Bool {
-  if event is not :key(:enter | :escape | :char(' '), _) { return false }
-  app.shows_help = false
-  true
-}
-
+// Players come here to look up a word that they've scrolled to, so the book has to keep its place.
+// It stays behind the page, out of sight, and `handle` stops the keys that would scroll it.
 pub fn show(app: App) {
   page()
-
-  // Players come here to look up a word that they've scrolled to, so the book has to keep its
-  // place.
   if app.game.order() is some(order) { book.keep_place(app.game, order.theme, app.typed.text) }
+}
+
+// Returns false for a key that means nothing here.
+pub fn handle(edit app: App, event: Event) -> Bool {
+  match event {
+    :key(:enter | :escape | :char(' '), _) => app.shows_help = false
+    :key(:up | :down | :page_up | :page_down | :home | :end, _) => {}
+    else => return false
+  }
+
+  true
 }
 
 fn page() {
