@@ -20,7 +20,7 @@
 
 ## Other rules
 - Among equally long anagrams, a clue is for the fewest signs, and then the lowest hook numbers, so 1
-  and 4 come before 2 and 3.
+  and 4 come before 2 and 3. Taking signs apart or taking a hint changes no star or clue.
 - The receipt's best sale is from the stock at the sale, with no hint and no further sweeping. If the
   sale that was made paid as much, it says "Yours!" instead.
 - Among best sales that pay the same, the receipt names the one with the fewest tubes apart, then the
